@@ -1,0 +1,1 @@
+// Expands a job matrix from a file and the fragments that it imports.
