@@ -12,4 +12,4 @@ pub data Place { file: Text, index: Size }
 // An exclusion or an include: a value for each key that it names.
 pub data Entry { place: Place, values: Map<Text, Text> }
 
-pub data Matrix { axes: List<Axis> = [], exclusions: List<Entry> = [] }
+pub data Matrix { axes: List<Axis> = [], exclusions: List<Entry> = [], includes: List<Entry> = [] }

@@ -1,0 +1,59 @@
+import ./helpers { axis, entries, line_of }
+
+fn two_by_two(exclusions: [Str], includes: [Str]) -> List<Job> {
+  jobs_of(Matrix {
+    axes: [axis("os", "linux mac"), axis("cc", "gcc clang")],
+    exclusions: entries(exclusions),
+    includes: entries(includes),
+  })
+}
+
+fn lines(jobs: [Job]) -> List<Text> { jobs.map(job => line_of(job.settings)) }
+
+fn place(index: Size) -> Place { Place { file: "ci.json", index } }
+
+test "an include adds its extra keys to every combination that it fits, and makes no job" {
+  expect lines(two_by_two([], ["os=linux coverage=on"])) == [
+    "os=linux cc=gcc coverage=on",
+    "os=linux cc=clang coverage=on",
+    "os=mac cc=gcc",
+    "os=mac cc=clang",
+  ]
+}
+
+test "an include that would change an axis value of each combination is a job of its own" {
+  jobs = two_by_two([], ["os=bsd cc=gcc slow=yes"])
+  expect jobs[..4] == two_by_two([], [])
+  expect lines(jobs[4..]) == ["os=bsd cc=gcc slow=yes"]
+  expect jobs[4].kind == :standalone and jobs[4].includes == [place(0)]
+  expect jobs[4].settings.all(setting => setting.source == :include(place(0)))
+}
+
+test "exclusions come first, so an include can bring a combination back, as a job of its own" {
+  jobs = two_by_two(["os=mac"], ["os=mac cc=gcc", "cache=on"])
+  expect lines(jobs) == ["os=linux cc=gcc cache=on", "os=linux cc=clang cache=on", "os=mac cc=gcc"]
+  expect jobs[2].kind == :standalone
+}
+
+test "a later include replaces an extra value, and the job says which one set it" {
+  job = two_by_two([], ["level=1 cache=on", "os=mac level=2", "os=linux level=3", "cc=gcc"])[0]
+  expect job.kind == :combination and job.includes == [place(0), place(2), place(3)]
+  expect job.settings == [
+    Setting { key: "os", value: "linux", source: :axis("ci.json") },
+    Setting { key: "cc", value: "gcc", source: :axis("ci.json") },
+    Setting { key: "level", value: "3", source: :include(place(2)) },
+    Setting { key: "cache", value: "on", source: :include(place(0)) },
+  ]
+}
+
+test "an include that fits nothing isn't extended by another, or merged with its twin" {
+  jobs = two_by_two([], ["os=bsd", "os=bsd slow=yes", "os=bsd"])
+  expect lines(jobs[4..]) == ["os=bsd", "os=bsd slow=yes", "os=bsd"]
+}
+
+test "with no combinations, each include is a job" {
+  expect lines(jobs_of(Matrix { includes: entries(["task=lint", "task=docs"]) }))
+    == ["task=lint", "task=docs"]
+  expect lines(two_by_two(["os=linux", "os=mac"], ["cache=on"])) == ["cache=on"]
+  expect jobs_of(Matrix {}).is_empty()
+}
