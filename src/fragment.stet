@@ -1,0 +1,69 @@
+// Parses one file of a matrix. The top-level file is written just as a fragment is.
+
+import json
+import ./matrix { Axis, AxisValue, Entry, Matrix, Place }
+import ./problem { Problem }
+
+// What one file says. `imports` has the names as they were written.
+pub data Fragment { imports: List<Text>, matrix: Matrix }
+
+pub fn parse(file: Str, contents: [u8]) -> Fragment fails Problem {
+  {
+    document = json.parse_with(contents, json.Options { allow_comments: true })
+    read_fragment(file, document.root())
+  } catch error {
+    // The error's own text is meant for a log, and hides the keys that the author needs to see.
+    reason = if error.path.is_empty() { "{error.reason}" } else { "{error.path} {error.reason}" }
+    fail Problem.malformed(file: file, reason: reason)
+  }
+}
+
+fn read_fragment(file: Str, root: json.Node) -> Fragment {
+  // A misspelled "exclude" would otherwise run the jobs that it was meant to stop.
+  root.deny_unknown_names(["import", "axes", "exclude", "include"])
+  Fragment {
+    imports: root.at("import").opt_list(f: name => name.text(min: 1)) else [],
+    matrix: Matrix {
+      axes: read_axes(file, root.at("axes")),
+      exclusions: read_entries(file, root.at("exclude")),
+      includes: read_entries(file, root.at("include")),
+    },
+  }
+}
+
+fn read_axes(file: Str, node: json.Node) -> List<Axis> {
+  var axes = List<Axis>()
+  if not node.has_value() { return axes }
+  for member in node.entries() {
+    values = member.value.list(f: item => AxisValue { value: read_value(item), file })
+    axes.push(Axis { name: member.name, values })
+  }
+
+  axes
+}
+
+fn read_entries(file: Str, node: json.Node) -> List<Entry> {
+  var entries = List<Entry>()
+  if not node.has_value() { return entries }
+  for item in node.items() {
+    var values = Map<Text, Text>()
+    for member in item.entries() { values[member.name] = read_value(member.value) }
+
+    // With no keys, an exclusion would remove every job, and an include could be a job of nothing.
+    if values.is_empty() { fail item.error("must have at least one key") }
+    entries.push(Entry { place: Place { file, index: entries.size }, values })
+  }
+
+  entries
+}
+
+// A number is kept as it was written, so that version 3.10 doesn't become 3.1.
+fn read_value(node: json.Node) -> Text {
+  match node.value() {
+    :text(text) | :number(text) => text
+    :bool(flag) => "{flag}"
+    :missing | :null | :list(_) | :object(_) | :raw => {
+      fail node.error("must be a string, a number, true or false")
+    }
+  }
+}

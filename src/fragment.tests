@@ -1,0 +1,56 @@
+import ./helpers { axis, entries }
+
+fn refusal(contents: [u8]) -> Text {
+  _ = parse("ci.json", contents) catch problem { return "{problem}" }
+  "accepted"
+}
+
+test "a file with every part is read in the order that it was written" {
+  text = """
+    \{
+      // The compilers are shared with the nightly build.
+      "import": ["b.json", "../a.json"],
+      "axes": \{"os": ["mac", "linux"], "cc": ["gcc"]},
+      "exclude": [\{"os": "mac", "cc": "gcc"}],
+      "include": [\{"os": "linux", "coverage": true}, \{"retries": 2},],
+    }
+    """
+  expect parse("ci.json", text) == Fragment {
+    imports: ["b.json", "../a.json"],
+    matrix: Matrix {
+      axes: [axis("os", "mac linux"), axis("cc", "gcc")],
+      exclusions: entries(["os=mac cc=gcc"]),
+      includes: entries(["os=linux coverage=true", "retries=2"]),
+    },
+  }
+}
+
+test "every part may be left out" {
+  expect parse("ci.json", `{}`) == Fragment { imports: [], matrix: Matrix {} }
+}
+
+test "a number keeps its spelling" {
+  fragment = parse("ci.json", `{"axes": {"python": [3.10, 3.1, "3.12", 1e3]}}`)
+  expect fragment.matrix.axes == [axis("python", "3.10 3.1 3.12 1e3")]
+}
+
+test "a mistake is refused, with its file and its place" {
+  not_a_value = "must be a string, a number, true or false"
+  expect refusal(`{"excludes": []}`)
+    == "ci.json: excludes isn't allowed here. Did you mean exclude?"
+  expect refusal(`{"axes": {"os": "linux"}}`) == "ci.json: axes.os must be a list"
+  expect refusal(`{"axes": {"os": [["linux"]]}}`) == "ci.json: axes.os[0] {not_a_value}"
+  expect refusal(`{"include": [{"a": null}]}`) == "ci.json: include[0].a {not_a_value}"
+  expect refusal(`{"include": [{"a": 1}, {}]}`) == "ci.json: include[1] must have at least one key"
+  expect refusal(`{"exclude": [{}]}`) == "ci.json: exclude[0] must have at least one key"
+  expect refusal(`{"import": [""]}`) == "ci.json: import[0] must be 1 or more characters"
+}
+
+test "a file that isn't one JSON object is refused" {
+  expect refusal(`[]`) == "ci.json: must be an object"
+  expect refusal("") == "ci.json: must be JSON, but is empty"
+  expect refusal([0xff]) == "ci.json: must be JSON in UTF-8"
+  expect refusal("\{\n  \"axes\" 1")
+    == "ci.json: must be JSON, but has a syntax error at line 2, column 10"
+  expect refusal(`{"axes": {"os": [1], "os": [2]}}`) == "ci.json: has a duplicate key in an object"
+}
