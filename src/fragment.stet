@@ -36,6 +36,9 @@ fn read_axes(file: Str, node: json.Node) -> List<Axis> {
   if not node.has_value() { return axes }
   for member in node.entries() {
     values = member.value.list(f: item => AxisValue { value: read_value(item), file })
+
+    // An axis with no values would silently leave the whole matrix without combinations.
+    if values.is_empty() { fail member.value.error("must have at least one value") }
     axes.push(Axis { name: member.name, values })
   }
 

@@ -39,6 +39,7 @@ test "a mistake is refused, with its file and its place" {
   expect refusal(`{"excludes": []}`)
     == "ci.json: excludes isn't allowed here. Did you mean exclude?"
   expect refusal(`{"axes": {"os": "linux"}}`) == "ci.json: axes.os must be a list"
+  expect refusal(`{"axes": {"os": []}}`) == "ci.json: axes.os must have at least one value"
   expect refusal(`{"axes": {"os": [["linux"]]}}`) == "ci.json: axes.os[0] {not_a_value}"
   expect refusal(`{"include": [{"a": null}]}`) == "ci.json: include[0].a {not_a_value}"
   expect refusal(`{"include": [{"a": 1}, {}]}`) == "ci.json: include[1] must have at least one key"
