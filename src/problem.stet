@@ -1,9 +1,23 @@
 // The reasons that a matrix is refused.
 
+import system
 import ./matrix { Place }
+
+// A file's name as it was written, and the file that imports it, if it isn't the top-level one.
+pub data Reference { name: Text, imported_by: Text? = none }
+
+Reference is Shown {
+  fn text(self) -> Text {
+    if @imported_by is some(importer) { "{@name} (imported by {importer})" } else { @name }
+  }
+}
 
 // Why no jobs were listed.
 pub type Problem =
+  // The name is absolute, leads out of the project folder, or passes a folder that's closed to us.
+  | out_of_reach(Reference)
+  // The file is missing, or can't be read for another reason.
+  | unreadable(file: Reference, reason: system.FsError)
   // A file isn't written as a matrix. The reason says where in it the mistake is.
   | malformed(file: Text, reason: Text)
   // An exclusion names a key that isn't an axis in any of the files.
@@ -12,6 +26,8 @@ pub type Problem =
 Problem is Shown {
   fn text(self) -> Text {
     match self {
+      :out_of_reach(file) => "{file} is outside the project folder, or in a folder that's closed"
+      :unreadable(file, reason) => "can't read {file}: {reason}"
       :malformed(file, reason) => "{file}: {reason}"
       :unknown_axis(at, key) => "{at.file}: exclude[{at.index}] names {key}, which isn't an axis"
     }

@@ -1,0 +1,70 @@
+import io
+import system { FakeDisk }
+
+with Fs, Disk, FileInfo, FileControl = FakeDisk.new()
+
+// "repo-secrets" starts with the project's name, to catch a check that only compares prefixes.
+fn sample_project() -> Project {
+  Fs.write_file("repo/ci.json", "top")
+  Fs.write_file("repo/parts/os.json", "systems")
+  Fs.write_file("repo/parts/deep/cc.json", "compilers")
+  Fs.write_file("repo-secrets/key.json", "secret")
+  Project.new("repo")
+}
+
+fn imported(name: Str) -> Reference { Reference { name, imported_by: "parts/os.json" } }
+
+fn Project.open(self, reference: Reference) -> Text {
+  @read(@locate(reference), reference).utf8_lossy()
+}
+
+test "the top-level name is relative to the project, and an import to its importer" {
+  project = sample_project()
+  expect project.open(Reference { name: "parts/os.json" }) == "systems"
+  expect project.open(Reference { name: "parts/os.json", imported_by: "ci.json" }) == "systems"
+  expect project.open(imported("deep/cc.json")) == "compilers"
+  expect project.open(imported("../ci.json")) == "top"
+}
+
+test "a file has one path, however it's spelled" {
+  project = sample_project()
+  file_details.make_symlink("parts/deep", "repo/shortcut")
+  name =
+    each("os.json", "./os.json", "deep//../os.json", "../parts/os.json", "../shortcut/../os.json")
+  expect project.locate(imported(name)) == "parts/os.json"
+}
+
+test "a name that leaves the project is refused, whether or not its file exists" {
+  project = sample_project()
+  file_details.make_symlink("../../repo-secrets/key.json", "repo/parts/key.json")
+  file_details.make_symlink("/here/repo-secrets", "repo/parts/secrets")
+  reference = imported(
+    each(
+      "../../repo-secrets/key.json",
+      "../../nothing.json",
+      "../../repo/ci.json",
+      "/here/repo-secrets/key.json",
+      "/os.json",
+      "key.json",
+      "secrets/key.json",
+    )
+  )
+  expect project.open(reference) fails :out_of_reach(reference)
+}
+
+test "a link that's swapped in after a file was located isn't followed out of the project" {
+  project = sample_project()
+  reference = Reference { name: "ci.json" }
+  path = project.locate(reference)
+  io.remove("repo/ci.json")
+  file_details.make_symlink("../repo-secrets/key.json", "repo/ci.json")
+  expect project.read(path, reference) fails :unreadable(reference, :denied)
+}
+
+test "what isn't a file is refused with the reason" {
+  project = sample_project()
+  expect project.open(imported("nothing.json")) fails :unreadable(_, :missing)
+  expect project.open(imported(each("deep", ".."))) fails :unreadable(_, :is_folder)
+  expect project.open(imported("a\0b")) fails :unreadable(_, :invalid)
+  expect Project.new("elsewhere").open(Reference { name: "ci.json" }) fails :unreadable(_, :missing)
+}
