@@ -20,6 +20,8 @@ pub type Problem =
   | unreadable(file: Reference, reason: system.FsError)
   // A file isn't written as a matrix. The reason says where in it the mistake is.
   | malformed(file: Text, reason: Text)
+  // Each of these files imports the next, and the last one imports the first.
+  | import_cycle(List<Text>)
   // An exclusion names a key that isn't an axis in any of the files.
   | unknown_axis(exclusion: Place, key: Text)
 
@@ -29,6 +31,7 @@ Problem is Shown {
       :out_of_reach(file) => "{file} is outside the project folder, or in a folder that's closed"
       :unreadable(file, reason) => "can't read {file}: {reason}"
       :malformed(file, reason) => "{file}: {reason}"
+      :import_cycle(files) => "cycle of imports: {(files + files.first_items(1)).join(" -> ")}"
       :unknown_axis(at, key) => "{at.file}: exclude[{at.index}] names {key}, which isn't an axis"
     }
   }
