@@ -1,0 +1,60 @@
+import system { FakeDisk }
+import ./src/helpers { line_of }
+
+fn sample_disk() -> FakeDisk {
+  var disk = FakeDisk.new()
+  disk.write_file(
+    "repo/ci.json",
+    `{"import": ["ci/os.json", "ci/cc.json"], "include": [{"jobs": 8}]}`,
+  )
+  disk.write_file("repo/ci/os.json", `{"axes": {"os": ["linux", "mac"]}, "include": [{"jobs": 2}]}`)
+  disk.write_file(
+    "repo/ci/cc.json",
+    `{"axes": {"cc": [13, 14]}, "exclude": [{"os": "mac", "cc": "13"}], "include": [{"cc": 15}]}`,
+  )
+  disk
+}
+
+with Fs, Disk, FileInfo, FileControl = sample_disk()
+
+const sample_jobs: List<Text> = [
+  "os=linux cc=13 jobs=8",
+  "os=linux cc=14 jobs=8",
+  "os=mac cc=14 jobs=8",
+  "cc=15",
+]
+
+fn lines(jobs: [Job]) -> List<Text> { jobs.map(job => line_of(job.settings)) }
+
+fn refusal(top_file: Str) -> Text {
+  _ = expand("repo", top_file) catch problem { return "{problem}" }
+  "accepted"
+}
+
+test "fragments make one matrix, and the importer has the last word" {
+  expect lines(expand("repo", "ci.json")) == sample_jobs
+}
+
+test "each refusal says what to mend" {
+  Fs.write_file("repo/a.json", `{"import": ["b.json"]}`)
+  Fs.write_file("repo/b.json", `{"import": ["a.json"]}`)
+  Fs.write_file("repo/nosy.json", `{"import": ["../secret.json"]}`)
+  expect refusal("a.json") == "cycle of imports: a.json -> b.json -> a.json"
+  expect refusal("nosy.json")
+    == "../secret.json (imported by nosy.json) is outside the project folder, or in a folder that's closed"
+  expect refusal("nothing.json") == "can't read nothing.json: no such file or folder"
+  expect refusal("ci/cc.json") == "ci/cc.json: exclude[0] names os, which isn't an axis"
+}
+
+test "whichever call to the disk fails, the answer is a refusal and never fewer jobs" {
+  // Each pass lets one more call through, until the failure is left unused.
+  var calls = 0
+  while Fs.failing_calls.is_empty() {
+    Fs.failing_calls = [calls]
+    calls += 1
+    jobs = expand("repo", "ci.json") catch :unreadable(_, _) { continue }
+    expect lines(jobs) == sample_jobs
+  }
+
+  expect calls > 3
+}
