@@ -1,5 +1,6 @@
 // A job, and the reasons that it exists.
 
+import json
 import ./matrix { Place }
 
 // What gave a key its value.
@@ -26,4 +27,46 @@ pub data Job {
   settings: List<Setting>,
   // The includes that made or fitted this job, in the order that they were applied.
   includes: List<Place>,
+}
+
+// Returns the job's value for `key`, or none if it has no such key.
+export fn Job.value(self, key: Str) -> Text? {
+  @settings.first_where(setting => setting.key == key)?.value
+}
+
+// Says why the job exists, for a developer to read. The first line names the job, and those below
+// it say where each value came from.
+export fn Job.explain(self) -> Text {
+  var lines: List<Text> = [@settings.map(setting => setting.pair()).join(" ")]
+  lines.push(match @kind {
+    :combination => "  a combination of the axes"
+    :standalone => "  a job of its own, since its include fits no combination"
+  })
+
+  for setting in @settings {
+    lines.push("  {setting.pair()} from {source_text(setting.source)}")
+  }
+
+  for place in @includes {
+    if not @settings.any(setting => setting.source == :include(place)) {
+      lines.push("  {source_text(:include(place))} also fits, but none of the values is from it")
+    }
+  }
+
+  lines.join("\n")
+}
+
+fn Setting.pair(self) -> Text { "{word(@key)}={word(@value)}" }
+
+fn source_text(source: Source) -> Text {
+  match source {
+    :axis(file) => "an axis in {word(file)}"
+    :include(place) => "include[{place.index}] in {word(place.file)}"
+  }
+}
+
+// Quotes text that could be mistaken for several words, or for a line of the explanation.
+fn word(text: Str) -> Text {
+  is_plain = text.chars.all(c => c is not ' ' | '=' | '"' and not c.is_unsafe_to_print())
+  if is_plain and not text.is_empty() { text } else { json.quote(text) }
 }
