@@ -1,0 +1,6 @@
+{
+  "import": ["systems.json"],
+  "axes": {"compiler": ["gcc", "clang"]},
+  // Nobody ships this pair.
+  "exclude": [{"os": "windows", "compiler": "gcc"}]
+}

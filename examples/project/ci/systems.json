@@ -1,0 +1,4 @@
+{
+  "axes": {"os": ["linux", "windows"]},
+  "include": [{"os": "windows", "shell": "powershell"}]
+}

@@ -1,0 +1,82 @@
+//! Calls the library as a runner does, on real files.
+
+mod common;
+
+use std::os::unix::fs::symlink;
+use std::process::Command;
+use std::thread;
+
+use common::Project;
+use stet_matrix_merger::{Kind, Place, Problem, Reference, Source, SystemFsError};
+
+#[test]
+fn jobs_arrive_with_their_sources() {
+    let project = Project::new("sources");
+    project.write("os.json", r#"{"axes": {"os": ["linux"]}}"#);
+    project.write("ci.json", r#"{"import": ["os.json"], "include": [{"cc": 13}, {"os": "bsd"}]}"#);
+    let place = |index| Place { file: "ci.json".into(), index };
+
+    let jobs = project.expand("ci.json").unwrap();
+    assert_eq!(jobs.len(), 2);
+    assert_eq!(jobs[0].kind, Kind::Combination);
+    assert_eq!(jobs[0].value("cc").unwrap().as_deref(), Some("13"));
+    assert_eq!(jobs[0].settings[0].source, Source::Axis("os.json".into()));
+    assert_eq!(jobs[0].settings[1].source, Source::Include(place(0)));
+    assert_eq!(jobs[1].kind, Kind::Standalone);
+    assert_eq!(jobs[1].includes, [place(1)]);
+}
+
+#[test]
+fn a_cycle_arrives_as_its_files() {
+    let project = Project::new("cycle");
+    project.write("ci.json", r#"{"import": ["a.json"]}"#);
+    project.write("a.json", r#"{"import": ["b.json"]}"#);
+    project.write("b.json", r#"{"import": ["here/a.json"]}"#);
+    symlink(".", project.0.join("here")).unwrap();
+    let cycle = Problem::ImportCycle(vec!["a.json".into(), "b.json".into()]);
+    assert_eq!(project.expand("ci.json"), Err(cycle));
+}
+
+#[test]
+fn nothing_outside_the_folder_is_read() {
+    let project = Project::new("outside");
+    project.write("../secret.json", r#"{"include": [{"password": "hunter2"}]}"#);
+    let absolute = format!("{}/../secret.json", project.folder());
+    symlink("../secret.json", project.0.join("relative")).unwrap();
+    symlink(&absolute, project.0.join("absolute")).unwrap();
+    symlink("..", project.0.join("up")).unwrap();
+
+    for name in ["../secret.json", &absolute, "relative", "absolute", "up/secret.json"] {
+        let refusal =
+            |imported_by| Problem::OutOfReach(Reference { name: name.into(), imported_by });
+        project.write("ci.json", &format!(r#"{{"import": [{name:?}]}}"#));
+        assert_eq!(project.expand("ci.json"), Err(refusal(Some("ci.json".into()))));
+        assert_eq!(project.expand(name), Err(refusal(None)));
+    }
+}
+
+#[test]
+fn a_pipe_is_refused_and_not_waited_on() {
+    let project = Project::new("pipe");
+    assert!(Command::new("mkfifo").arg(project.0.join("pipe")).status().unwrap().success());
+    let file = Reference { name: "pipe".into(), imported_by: None };
+    let refusal = Problem::Unreadable { file, reason: SystemFsError::NotFile };
+    assert_eq!(project.expand("pipe"), Err(refusal));
+}
+
+#[test]
+fn calls_at_the_same_time_each_see_their_own_folder() {
+    thread::scope(|scope| {
+        for team in 0..8 {
+            scope.spawn(move || {
+                let project = Project::new(&format!("team-{team}"));
+                project.write("ci.json", r#"{"import": ["team.json"]}"#);
+                project.write("team.json", &format!(r#"{{"axes": {{"team": [{team}]}}}}"#));
+                for _ in 0..100 {
+                    let jobs = project.expand("ci.json").unwrap();
+                    assert_eq!(jobs[0].value("team").unwrap(), Some(team.to_string()));
+                }
+            });
+        }
+    });
+}
