@@ -1,4 +1,5 @@
 import ./helpers { axis, entries, line_of }
+import ./matrix { Place }
 
 fn two_by_two(exclusions: [Str], includes: [Str]) -> List<Job> {
   jobs_of(Matrix {

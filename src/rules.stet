@@ -1,7 +1,7 @@
 // The terms that claims use to state the spec's rules. None of this is built into the library.
 
-import ./job { Setting }
-import ./matrix { Axis, Entry }
+import ./job { Job, Setting }
+import ./matrix { Axis, Entry, Matrix }
 
 // The setting has one of the axis's values, and names the file that lists it.
 pub spec fn is_from_axis(setting: Setting, axis: Axis) -> Bool {
@@ -27,4 +27,65 @@ pub spec fn is_ruled_out(settings: [Setting], exclusions: [Entry]) -> Bool {
 // The settings are a combination that has to run.
 pub spec fn is_wanted(settings: [Setting], axes: [Axis], exclusions: [Entry]) -> Bool {
   axes.size > 0 and is_combination(settings, axes) and not is_ruled_out(settings, exclusions)
+}
+
+pub spec fn has_key(settings: [Setting], key: Str) -> Bool {
+  any setting in settings { setting.key == key }
+}
+
+// Applying the entry would change one of the combination's values.
+pub spec fn would_overwrite(entry: Entry, combination: [Setting]) -> Bool {
+  any setting in combination {
+    entry.values.get(setting.key) is some(value) and value != setting.value
+  }
+}
+
+// The entry has this key and value, and the setting names it as its source.
+pub spec fn is_from_entry(setting: Setting, entry: Entry) -> Bool {
+  entry.values.get(setting.key) == setting.value and setting.source == :include(entry.place)
+}
+
+// The setting is from the last of the entries that has its key.
+pub spec fn is_from_last(setting: Setting, entries: [Entry]) -> Bool {
+  any i in 0..entries.size {
+    is_from_entry(setting, entries[i])
+      and every later in i + 1..entries.size { not entries[later].values.has(setting.key) }
+  }
+}
+
+pub spec fn fitting(includes: [Entry], combination: [Setting]) -> [Entry] {
+  includes.filter(entry => not would_overwrite(entry, combination))
+}
+
+// `extras` has each key of the entries that isn't an axis, and nothing else.
+pub spec fn are_extras(extras: [Setting], combination: [Setting], entries: [Entry]) -> Bool {
+  (every extra in extras {
+    not has_key(combination, extra.key) and is_from_last(extra, entries)
+  })
+    and every entry in entries {
+      every key, _ in entry.values { has_key(combination, key) or has_key(extras, key) }
+    }
+}
+
+// The job is the combination, unchanged, and what the includes that fit it add.
+pub spec fn is_job_of_combination(job: Job, combination: [Setting], includes: [Entry]) -> Bool {
+  job.kind is :combination
+    and combination.is_prefix_of(job.settings)
+    and are_extras(job.settings[combination.size..], combination, fitting(includes, combination))
+    and job.includes == fitting(includes, combination).map(entry => entry.place)
+}
+
+// The job is all of the entry, and nothing else.
+pub spec fn is_job_of_entry(job: Job, entry: Entry) -> Bool {
+  job.kind is :standalone
+    and job.includes == [entry.place]
+    and (every setting in job.settings { is_from_entry(setting, entry) })
+    and every key, _ in entry.values { has_key(job.settings, key) }
+}
+
+// The entry would overwrite a value of each combination that has to run.
+pub spec fn fits_nothing(entry: Entry, matrix: Matrix) -> Bool {
+  every wanted: List<Setting> {
+    if is_wanted(wanted, matrix.axes, matrix.exclusions) { would_overwrite(entry, wanted) }
+  }
 }
