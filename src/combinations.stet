@@ -2,7 +2,9 @@
 
 import ./job { Setting }
 import ./matrix { Axis, Entry }
-import ./rules { is_combination, is_from_axis, is_ruled_out, is_wanted }
+import ./rules {
+  all_differ, differ, has_distinct_values, is_combination, is_from_axis, is_ruled_out, is_wanted,
+}
 
 // A value for each axis, in the order of the axes.
 pub type Combination = List<Setting>
@@ -13,6 +15,8 @@ pub fn remaining(axes: [Axis], exclusions: [Entry]) -> List<Combination> {
   claim every wanted: Combination {
     if is_wanted(wanted, axes, exclusions) { result.has(wanted) }
   }
+
+  claim if axes.all(axis => has_distinct_values(axis)) { all_differ(result) }
 
   if axes.is_empty() { return [] }
 
@@ -26,6 +30,8 @@ pub fn remaining(axes: [Axis], exclusions: [Entry]) -> List<Combination> {
       if is_wanted(wanted, axes, exclusions) { combinations.has(wanted[..at]) }
     }
 
+    invariant if axes.all(each => has_distinct_values(each)) { all_differ(combinations) }
+
     combinations = with_axis(combinations, axis)
     combinations.retain(combination => not is_excluded(combination, exclusions))
   }
@@ -34,27 +40,56 @@ pub fn remaining(axes: [Axis], exclusions: [Entry]) -> List<Combination> {
 }
 
 fn with_axis(combinations: [Combination], axis: Axis) -> List<Combination> {
-  claim every each in result {
-    each.size > 0
-      and combinations.has(each[..each.size - 1])
-      and is_from_axis(each[each.size - 1], axis)
-  }
-
+  claim every each in result { is_extension(each, combinations, axis) }
   claim every combination in combinations {
     every setting: Setting {
       if is_from_axis(setting, axis) { result.has(combination + [setting]) }
     }
   }
 
+  claim if has_distinct_values(axis) and all_differ(combinations) { all_differ(result) }
+
   var longer = List<Combination>()
-  for combination in combinations {
-    for listed in axis.values {
-      setting = Setting { key: axis.name, value: listed.value, source: :axis(listed.file) }
-      longer.push(combination + [setting])
+  for at, combination in combinations {
+    invariant every each in longer { is_extension(each, combinations[..at], axis) }
+    invariant if has_distinct_values(axis) and all_differ(combinations) { all_differ(longer) }
+
+    more = with_each_value(combination, axis)
+    prove if all_differ(combinations) {
+      every a in more {
+        every b in longer { differ(a, b) }
+      }
     }
+
+    longer.append(more)
   }
 
   longer
+}
+
+fn with_each_value(combination: [Setting], axis: Axis) -> List<Combination> {
+  claim every each in result {
+    each.size == combination.size + 1
+      and combination.is_prefix_of(each)
+      and is_from_axis(each[combination.size], axis)
+  }
+
+  claim every setting: Setting {
+    if is_from_axis(setting, axis) { result.has(combination + [setting]) }
+  }
+
+  claim if has_distinct_values(axis) { all_differ(result) }
+
+  axis.values.map(
+    listed => combination
+      + [Setting { key: axis.name, value: listed.value, source: :axis(listed.file) }]
+  )
+}
+
+spec fn is_extension(longer: [Setting], combinations: [Combination], axis: Axis) -> Bool {
+  longer.size > 0
+    and combinations.has(longer[..longer.size - 1])
+    and is_from_axis(longer[longer.size - 1], axis)
 }
 
 fn is_excluded(combination: [Setting], exclusions: [Entry]) -> Bool {

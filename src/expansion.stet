@@ -4,8 +4,8 @@ import ./combinations { Combination }
 import ./job { Job, Setting }
 import ./matrix { Entry, Matrix }
 import ./rules {
-  are_extras, fits_nothing, fitting, has_key, is_from_last, is_job_of_combination, is_job_of_entry,
-  is_wanted, would_overwrite,
+  are_extras, differ, has_no_repeats, fits_nothing, fitting, has_key, is_from_last,
+  is_job_of_combination, is_job_of_entry, is_wanted, would_overwrite,
 }
 
 // Returns a job for each combination, and then one for each include that fits none of them.
@@ -32,6 +32,17 @@ pub fn jobs_of(matrix: Matrix) -> List<Job> {
       or any entry in matrix.includes {
         fits_nothing(entry, matrix) and is_job_of_entry(job, entry)
       }
+  }
+
+  // No combination runs twice.
+  claim if has_no_repeats(matrix.axes) {
+    every i in 0..result.size {
+      every j in 0..i {
+        if result[i].kind is :combination and result[j].kind is :combination {
+          differ(result[i].settings[..matrix.axes.size], result[j].settings[..matrix.axes.size])
+        }
+      }
+    }
   }
 
   // Whatever "fits" means, no include is silently dropped.

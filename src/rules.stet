@@ -29,6 +29,23 @@ pub spec fn is_wanted(settings: [Setting], axes: [Axis], exclusions: [Entry]) ->
   axes.size > 0 and is_combination(settings, axes) and not is_ruled_out(settings, exclusions)
 }
 
+pub spec fn has_distinct_values(axis: Axis) -> Bool {
+  every i in 0..axis.values.size {
+    every j in 0..i { axis.values[i].value != axis.values[j].value }
+  }
+}
+
+// The two have different values at some position.
+pub spec fn differ(a: [Setting], b: [Setting]) -> Bool {
+  any k in 0..min(a.size, b.size) { a[k].value != b[k].value }
+}
+
+pub spec fn all_differ(combinations: [List<Setting>]) -> Bool {
+  every i in 0..combinations.size {
+    every j in 0..i { differ(combinations[i], combinations[j]) }
+  }
+}
+
 pub spec fn has_key(settings: [Setting], key: Str) -> Bool {
   any setting in settings { setting.key == key }
 }
@@ -87,5 +104,28 @@ pub spec fn is_job_of_entry(job: Job, entry: Entry) -> Bool {
 pub spec fn fits_nothing(entry: Entry, matrix: Matrix) -> Bool {
   every wanted: List<Setting> {
     if is_wanted(wanted, matrix.axes, matrix.exclusions) { would_overwrite(entry, wanted) }
+  }
+}
+
+// Each listed value is in `merged`, which makes none up and credits none to the wrong file.
+pub spec fn has_just_the_values(merged: [Axis], listed: [Axis]) -> Bool {
+  (every axis in listed {
+    every each in axis.values {
+      any joined in merged {
+        joined.name == axis.name and any kept in joined.values { kept.value == each.value }
+      }
+    }
+  })
+    and every joined in merged {
+      every kept in joined.values {
+        any axis in listed { axis.name == joined.name and axis.values.has(kept) }
+      }
+    }
+}
+
+// No axis is there twice, and no axis has a value twice.
+pub spec fn has_no_repeats(axes: [Axis]) -> Bool {
+  every i in 0..axes.size {
+    has_distinct_values(axes[i]) and every j in 0..i { axes[i].name != axes[j].name }
   }
 }
