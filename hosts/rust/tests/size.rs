@@ -1,0 +1,53 @@
+//! Matrices far larger than a team would write.
+
+mod common;
+
+use common::Project;
+use stet_matrix_merger::{expand, stet, Problem};
+
+/// A file with this many axes, of ten values each, and then `rest`.
+fn with_axes(count: usize, rest: &str) -> String {
+    let axes: Vec<_> = (0..count).map(|n| format!(r#""a{n}": [0,1,2,3,4,5,6,7,8,9]"#)).collect();
+    format!(r#"{{"axes": {{{}}}, {rest}}}"#, axes.join(","))
+}
+
+#[test]
+fn a_hundred_thousand_combinations() {
+    let project = Project::new("many-jobs");
+    let entries = r#""exclude": [{"a0": 0, "a4": 0}], "include": [{"a0": 1, "x": 1}, {"a0": 10}]"#;
+    project.write("ci.json", &with_axes(5, entries));
+    let jobs = project.expand("ci.json").unwrap();
+    assert_eq!(jobs.len(), 100_000 - 1_000 + 1);
+    assert_eq!(jobs.iter().filter(|job| job.value("x").unwrap().is_some()).count(), 10_000);
+}
+
+#[test]
+fn a_chain_of_ten_thousand_imports_and_then_a_cycle_of_them() {
+    let project = Project::new("long-chain");
+    let count = 10_000;
+
+    // Each file is imported twice, which would take 2^10,000 reads if each import were followed.
+    for n in 1..count {
+        let next = n + 1;
+        let contents = format!(r#"{{"import": ["{next}", "./{next}"], "axes": {{"n": [{n}]}}}}"#);
+        project.write(&n.to_string(), &contents);
+    }
+    project.write(&count.to_string(), r#"{"axes": {"n": ["last"]}}"#);
+    assert_eq!(project.expand("1").unwrap().len(), count);
+
+    project.write(&count.to_string(), r#"{"import": ["1"]}"#);
+    let cycle = Problem::ImportCycle((1..=count).map(|n| n.to_string()).collect());
+    assert_eq!(project.expand("1"), Err(cycle));
+}
+
+#[test]
+fn a_matrix_too_large_for_memory_stops_at_the_callers_limit() {
+    let project = Project::new("too-large");
+    project.write("ci.json", &with_axes(30, ""));
+    let call = stet::Limits::new().memory(64 << 20).over(expand(project.folder(), "ci.json"));
+    let Err(stet::Error::Call(stopped)) = stet::block_on(call) else { panic!("it wasn't stopped") };
+    assert_eq!(stopped.kind, stet::ErrorKind::TooLarge);
+
+    project.write("ci.json", &with_axes(1, ""));
+    assert_eq!(project.expand("ci.json").unwrap().len(), 10);
+}
