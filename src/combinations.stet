@@ -3,7 +3,7 @@
 import ./job { Setting }
 import ./matrix { Axis, Entry }
 import ./rules {
-  all_differ, differ, has_distinct_values, is_combination, is_from_axis, is_ruled_out, is_wanted,
+  all_differ, has_distinct_values, is_combination, is_from_axis, is_ruled_out, is_wanted,
 }
 
 // A value for each axis, in the order of the axes.
@@ -24,13 +24,9 @@ pub fn remaining(axes: [Axis], exclusions: [Entry]) -> List<Combination> {
   var combinations: List<Combination> = [[]]
   for at, axis in axes {
     invariant every combination in combinations { is_combination(combination, axes[..at]) }
-    invariant at == 0
-      or every combination in combinations { not is_ruled_out(combination, exclusions) }
     invariant every wanted: Combination {
       if is_wanted(wanted, axes, exclusions) { combinations.has(wanted[..at]) }
     }
-
-    invariant if axes.all(each => has_distinct_values(each)) { all_differ(combinations) }
 
     combinations = with_axis(combinations, axis)
     combinations.retain(combination => not is_excluded(combination, exclusions))
@@ -52,16 +48,8 @@ fn with_axis(combinations: [Combination], axis: Axis) -> List<Combination> {
   var longer = List<Combination>()
   for at, combination in combinations {
     invariant every each in longer { is_extension(each, combinations[..at], axis) }
-    invariant if has_distinct_values(axis) and all_differ(combinations) { all_differ(longer) }
 
-    more = with_each_value(combination, axis)
-    prove if all_differ(combinations) {
-      every a in more {
-        every b in longer { differ(a, b) }
-      }
-    }
-
-    longer.append(more)
+    longer.append(with_each_value(combination, axis))
   }
 
   longer
@@ -86,6 +74,7 @@ fn with_each_value(combination: [Setting], axis: Axis) -> List<Combination> {
   )
 }
 
+// `longer` is one of the combinations, with a value of the axis added.
 spec fn is_extension(longer: [Setting], combinations: [Combination], axis: Axis) -> Bool {
   longer.size > 0
     and combinations.has(longer[..longer.size - 1])

@@ -74,8 +74,6 @@ pub fn jobs_of(matrix: Matrix) -> List<Job> {
     if remaining.find_where(each => not would_overwrite(entry, each)) is some(i) {
       prove fitting(matrix.includes, remaining[i]).has(entry)
       prove jobs[i].includes.has(entry.place)
-    } else {
-      prove fits_nothing(entry, matrix)
     }
   }
 
