@@ -2,12 +2,13 @@
 
 import ./matrix { Axis, AxisValue, Matrix }
 import ./problem { Problem }
-import ./rules { has_just_the_values, has_no_repeats }
+import ./rules { has_just_the_names, has_just_the_values, has_no_repeats }
 
 // Entries keep the order of `parts`, and apply to the whole matrix, whichever part they're from.
 pub fn merge(parts: [Matrix]) -> Matrix fails Problem {
   claim if succeeds {
     has_no_repeats(result.axes)
+      and has_just_the_names(result.axes, parts.flat_map(part => part.axes))
       and has_just_the_values(result.axes, parts.flat_map(part => part.axes))
   }
 
@@ -34,6 +35,7 @@ pub fn merge(parts: [Matrix]) -> Matrix fails Problem {
 // Joins the axes that share a name. A value that's listed again keeps its first place and file.
 fn merge_axes(axes: [Axis]) -> List<Axis> {
   claim has_no_repeats(result)
+  claim has_just_the_names(result, axes)
   claim has_just_the_values(result, axes)
 
   var by_name = Map<Text, Map<Text, AxisValue>>()

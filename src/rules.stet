@@ -107,6 +107,12 @@ pub spec fn fits_nothing(entry: Entry, matrix: Matrix) -> Bool {
   }
 }
 
+pub spec fn has_just_the_names(merged: [Axis], listed: [Axis]) -> Bool {
+  every name: Text {
+    merged.any(axis => axis.name == name) == listed.any(axis => axis.name == name)
+  }
+}
+
 // Each listed value is in `merged`, which makes none up and credits none to the wrong file.
 pub spec fn has_just_the_values(merged: [Axis], listed: [Axis]) -> Bool {
   (every axis in listed {
