@@ -12,3 +12,15 @@
 5. What a job says about where its values came from is true.
 6. A cycle of imports is refused, and I'm told just the files that form it.
 7. No file outside my project folder is read.
+
+## Other rules
+- A value is a string, a number, `true` or `false`, and is compared and returned as its text. So `13` equals `"13"`, and `3.10` isn't `3.1`.
+- Combinations come first, with the last axis varying fastest. Axes and values are in the order that they first appear in the merged files. Jobs of their own follow, in the order of their includes.
+- A value that's listed twice for an axis counts once, and is credited to the first file that lists it.
+- Exclusions and includes apply to the whole merged matrix, whichever file they're in.
+- A job of its own has only its include's keys. No other include extends it, no exclusion removes it, and two equal includes make two jobs.
+- With no axes there are no combinations, so each include is a job. A matrix with no jobs gives an empty list.
+- These are refused: a part that isn't one of the four, a key that's twice in one object, an axis with no values, an entry with no keys, and an exclusion of a key that isn't an axis. An exclusion of a value that no file lists is allowed, and removes nothing.
+- The top-level file's name is relative to the project folder. An absolute name is refused, and so is a name that leaves the folder and comes back. The root of the file system can't be a project folder.
+- Symbolic links are followed while they stay in the folder. A linked file is named by where it really is, and its imports are relative to that place.
+- Only the first problem is reported. A file that's missing or malformed comes before a cycle, and of several cycles, one is named.
