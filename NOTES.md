@@ -16,6 +16,7 @@
 ## Other rules
 - A value is a string, a number, `true` or `false`, and is compared and returned as its text. So `13` equals `"13"`, and `3.10` isn't `3.1`.
 - Combinations come first, with the last axis varying fastest. Axes and values are in the order that they first appear in the merged files. Jobs of their own follow, in the order of their includes.
+- A combination's keys are its axes, and then its extra keys in the order that they were first added. A job of its own has its keys in the order that they were written.
 - A value that's listed twice for an axis counts once, and is credited to the first file that lists it.
 - Exclusions and includes apply to the whole merged matrix, whichever file they're in.
 - A job of its own has only its include's keys. No other include extends it, no exclusion removes it, and two equal includes make two jobs.

@@ -1,5 +1,5 @@
-// Compares `expand` with a slow model that's written from the spec's words, and shares no code
-// with the library.
+// Compares `expand` with a slow model that's written from the words of SPEC.md and NOTES.md, and
+// shares no code with the library.
 
 import system { FakeDisk }
 import ../matrix_merger
@@ -8,80 +8,94 @@ import ../src/matrix { Place }
 
 with Fs, Disk, FileInfo, FileControl = FakeDisk.new()
 
-// With so few keys and values, random entries often match and overwrite each other.
-type Key = Int where 0 <= it < 4
+// With so few keys and values, random entries often match and overwrite each other. Only the first
+// three keys can be axes, so the last two are always extras.
+type Key = Int where 0 <= it < 5
+type AxisKey = Int where 0 <= it < 3
 type Value = Int where 0 <= it < 3
 
-// A value or none for each key.
-type Row = [Value?; 4]
+// Keys and their values, in the order that they're written.
+type Row = List<(Key, Value)>
 
-// What one file says. Only the first three keys can be axes, so the last is always an extra.
-data File { axes: [List<Value>; 3], exclusions: List<Row>, includes: List<Row> }
+// What one file says.
+data File { axes: List<(AxisKey, List<Value>)>, exclusions: List<Row>, includes: List<Row> }
 
 data Include { place: Place, row: Row }
 
-// The top-level file is the last, and imports the other.
-const names: List<Text> = ["part.json", "top.json"]
+// The files in the order that they're merged. The top-level file is the last, and imports the rest.
+const names: List<Text> = ["right.json", "left.json", "top.json"]
 
-fn keys_of(row: Row) -> List<Int> { [0, 1, 2, 3].filter(key => row[key] is not none) }
+fn value_in(row: Row, key: Key) -> Value? { row.first_where(pair => pair.0 == key)?.1 }
 
 fn rows_json(rows: [Row]) -> Text {
-  objects = rows.map(row => {
-    keys_of(row).map(key => "\"k{key}\": {row[key] else panic("it has this key")}").join(", ")
-  })
-
+  objects = rows.map(row => row.map(((key, value)) => "\"k{key}\": {value}").join(", "))
   objects.map(members => "\{{members}}").join(", ")
 }
 
 fn file_json(file: File, imports: Str) -> Text {
-  axes = [0, 1, 2]
-    .filter(key => not file.axes[key].is_empty())
-    .map(key => "\"k{key}\": {file.axes[key]}")
+  axes = file.axes.map(((key, values)) => "\"k{key}\": {values}")
   """
     \{"import": [{imports}], "axes": \{{axes.join(", ")}},
     "exclude": [{rows_json(file.exclusions)}], "include": [{rows_json(file.includes)}]}
     """
 }
 
-// The first file to list this value for this key.
-fn listed_in(files: [File], key: Int, value: Value) -> Text? {
-  names[try files.find_where(file => key < 3 and file.axes[key].has(value))]
+// Keeps the first of the items that have each number.
+fn firsts<T: Copy + Owned>(items: [T], number: fn(T) -> Int) -> List<T> {
+  var kept = List<T>()
+  for item in items {
+    if not kept.any(earlier => number(earlier) == number(item)) { kept.push(item) }
+  }
+
+  kept
 }
 
-fn is_axis(files: [File], key: Int) -> Bool {
-  key < 3 and files.any(file => not file.axes[key].is_empty())
+fn listed_by(file: File, key: Key) -> List<Value> {
+  file.axes.filter(axis => axis.0 == key).flat_map(axis => axis.1)
 }
 
-// Tries every row, and keeps those that have a listed value for each axis and nothing else.
+fn axis_keys(files: [File]) -> List<AxisKey> {
+  firsts(files.flat_map(file => file.axes.map(axis => axis.0)), key => key)
+}
+
+// Counts through the combinations as an odometer does, with the last axis as the last digit.
 fn all_combinations(files: [File]) -> List<Row> {
-  choices: [Value?; 4] = [none, 0, 1, 2]
-  List
-    .filled_by(64, n => [choices[n / 16], choices[n / 4 % 4], choices[n % 4], choices[0]])
-    .filter(
-      row => not keys_of(row).is_empty() and [0, 1, 2].all(key => {
-        if row[key] is some(value) {
-          listed_in(files, key, value) is not none
-        } else {
-          not is_axis(files, key)
-        }
-      })
-    )
+  keys = axis_keys(files)
+  if keys.is_empty() { return [] }
+  values = keys.map(key => firsts(files.flat_map(file => listed_by(file, key)), value => value))
+  var rows = List<Row>()
+  for number in 0..3.pow(keys.size) {
+    digits = List.filled_by(keys.size, at => number / 3.pow(keys.size - 1 - at) % 3)
+    var row = Row()
+    for at, key in keys {
+      if values[at].get(digits[at]) is some(value) { row.push((key, value)) }
+    }
+
+    if row.size == keys.size { rows.push(row) }
+  }
+
+  rows
 }
 
 fn would_overwrite(include: Include, combination: Row) -> Bool {
-  keys_of(include.row)
-    .any(key => combination[key] is not none and combination[key] != include.row[key])
+  combination.any(((key, value)) => value_in(include.row, key) is some(other) and other != value)
 }
 
-fn included(include: Include, key: Int) -> Setting? {
-  Setting { key: "k{key}", value: "{try include.row[key]}", source: :include(include.place) }
+fn included(include: Include, key: Key) -> Setting? {
+  value = try value_in(include.row, key)
+  Setting { key: "k{key}", value: "{value}", source: :include(include.place) }
 }
 
 fn combination_job(files: [File], combination: Row, includes: [Include]) -> Job {
   matching = includes.filter(include => not would_overwrite(include, combination))
-  settings = [0, 1, 2, 3].filter_map(key => {
-    value = combination[key] else return matching.filter_map(each => included(each, key)).last()
-    Setting { key: "k{key}", value: "{value}", source: :axis(try listed_in(files, key, value)) }
+  pairs = firsts(combination + matching.flat_map(include => include.row), pair => pair.0)
+  settings = pairs.filter_map(((key, value)) => {
+    if value_in(combination, key) is none {
+      return matching.filter_map(include => included(include, key)).last()
+    }
+
+    first = try files.find_where(file => listed_by(file, key).has(value))
+    Setting { key: "k{key}", value: "{value}", source: :axis(names[first]) }
   })
 
   Job { kind: :combination, settings, includes: matching.map(include => include.place) }
@@ -91,7 +105,7 @@ fn model_jobs(files: [File]) -> List<Job> {
   var combinations = all_combinations(files), includes = List<Include>()
   for number, file in files {
     for row in file.exclusions {
-      combinations.retain(combination => keys_of(row).any(key => combination[key] != row[key]))
+      combinations.retain(combination => row.any(pair => not combination.has(pair)))
     }
 
     for index, row in file.includes {
@@ -102,7 +116,7 @@ fn model_jobs(files: [File]) -> List<Job> {
   var jobs = combinations.map(combination => combination_job(files, combination, includes))
   for include in includes {
     if combinations.all(combination => would_overwrite(include, combination)) {
-      settings = [0, 1, 2, 3].filter_map(key => included(include, key))
+      settings = include.row.filter_map(pair => included(include, pair.0))
       jobs.push(Job { kind: :standalone, settings, includes: [include.place] })
     }
   }
@@ -110,26 +124,30 @@ fn model_jobs(files: [File]) -> List<Job> {
   jobs
 }
 
-// Leaves out the entries that the library refuses, which other tests cover.
-fn well_formed(files: [File]) -> List<File> {
+fn with_each_key_once(rows: [Row]) -> List<Row> {
+  rows.filter(row => not row.is_empty()).map(row => firsts(row, pair => pair.0))
+}
+
+// Leaves out what the library refuses, which other tests cover.
+fn well_formed(drawn: [File]) -> List<File> {
+  files = drawn.map(file => File {
+    ..file,
+    axes: firsts(file.axes.filter(axis => not axis.1.is_empty()), axis => axis.0),
+  })
+
+  keys = axis_keys(files)
   files.map(file => File {
     axes: file.axes,
-    exclusions: file.exclusions.filter(
-      row => not keys_of(row).is_empty() and keys_of(row).all(key => is_axis(files, key))
-    ),
-    includes: file.includes.filter(row => not keys_of(row).is_empty()),
+    exclusions: with_each_key_once(file.exclusions)
+      .filter(row => row.all(pair => keys.any(key => key == pair.0))),
+    includes: with_each_key_once(file.includes),
   })
 }
 
-test "two files give the model's jobs, with its sources" (part: File, top: File) {
-  files = well_formed([part, top])
-  Fs.write_file("repo/part.json", file_json(files[0], ""))
-  Fs.write_file("repo/top.json", file_json(files[1], `"part.json"`))
-
-  // The model has its own order for jobs and for keys.
-  jobs = matrix_merger.expand("repo", "top.json")
-    .map(job => Job { ..job, settings: job.settings.sorted_by(setting => setting.key) })
-  expected = model_jobs(files)
-  expect jobs.size == expected.size
-  for job in expected { expect jobs.count(each => each == job) == 1 }
+test "three files give the model's jobs, in its order and with its sources" (drawn: [File; 3]) {
+  files = well_formed(drawn)
+  Fs.write_file("repo/right.json", file_json(files[0], ""))
+  Fs.write_file("repo/left.json", file_json(files[1], ""))
+  Fs.write_file("repo/top.json", file_json(files[2], `"right.json", "left.json"`))
+  expect matrix_merger.expand("repo", "top.json") == model_jobs(files)
 }
