@@ -25,3 +25,4 @@
 - The top-level file's name is relative to the project folder. An absolute name is refused, and so is a name that leaves the folder and comes back. The root of the file system can't be a project folder.
 - Symbolic links are followed while they stay in the folder. A linked file is named by where it really is, and its imports are relative to that place.
 - Only the first problem is reported. A file that's missing or malformed comes before a cycle, and of several cycles, one is named.
+- `explain` writes a key, a value or a file's name as a JSON string if it's empty, or has a space of any kind, an `=`, a quote or a character that's unsafe to print. Those that are unsafe are escaped, so none can add a line or disturb a terminal.
