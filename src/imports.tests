@@ -1,4 +1,5 @@
 import file_details
+import io
 import json
 import system { FakeDisk }
 
@@ -60,35 +61,96 @@ test "a bad import is blamed on the file that has it" {
   expect order_from("top") fails :malformed("parts/b", "must be an object")
 }
 
-// With so few files, random imports often meet or form a cycle.
-type File = Int where 0 <= it < 5
+test "a file that's missing or malformed is reported before a cycle" {
+  write("top", ["top", "a"])
+  write("a", ["b"])
+  expect order_from("top") fails :unreadable(Reference { name: "b", imported_by: "a" }, :missing)
+  Fs.write_file("repo/b", "[]")
+  expect order_from("top") fails :malformed("b", _)
+}
+
+// With so few files, random imports often meet or form a cycle. Names recur in different folders,
+// so the same import means different files in different places.
+const paths: List<Text> = ["a", "b", "ci/a", "ci/b", "ci/deep/a", "ci/deep/b", "lib/a", "lib/b"]
+
+type File = Int where 0 <= it < 8
+type Spelling = shortest | dotted | by_way_of_top | link_to_file | link_to_folder
+
+data Import { from: File, to: File, spelling: Spelling }
+
+// A name for the file `to`, as a file in `folder` could write it. A folder ends with its slash.
+fn spelled(folder: Str, to: File, spelling: Spelling) -> Text {
+  up = "../".repeat(folder.count("/"))
+  shortest: Text = paths[to].strip_prefix(folder) else "{up}{paths[to]}"
+  match spelling {
+    :shortest => shortest
+    :dotted => ".//{shortest}"
+    :by_way_of_top => "{up}lib/../{paths[to]}"
+    :link_to_file => "{up}links/{to}"
+    :link_to_folder => "{up}shortcut/../../{paths[to]}"
+  }
+}
+
+fn write_project(imports: [Import]) {
+  io.make_folders("repo/links")
+  project = io.Folder.open_to_edit("repo")
+  file_details.make_symlink("ci/deep", "repo/shortcut")
+  for file, path in paths {
+    file_details.make_symlink_below(project, "links/{file}", "../{path}")
+    folder = path[..path.size - 1]
+    own = imports.filter(each => each.from == file)
+    write(path, own.map(each => spelled(folder, each.to, each.spelling)))
+  }
+}
 
 // The files that a plain recursive walk merges, or none if it comes back to a file that it's in.
-fn walked(edges: [(File, File)], trail: [Int], take done: List<Int>, file: Int) -> List<Int>? {
+fn walked(imports: [Import], trail: [Int], take done: List<Int>, file: Int) -> List<Int>? {
   if trail.has(file) { return none }
   if done.has(file) { return done }
   var order = done
-  for (from, to) in edges {
-    if from == file { order = try walked(edges, trail + [file], order, to) }
+  for each in imports {
+    if each.from == file { order = try walked(imports, trail + [file], order, each.to) }
   }
 
   order + [file]
 }
 
-test "any imports give the order of a plain walk, or a real cycle" (edges: List<(File, File)>) {
-  for file in 0..5 {
-    write("{file}", edges.filter(edge => edge.0 == file).map(edge => "{edge.1}"))
-  }
-
-  expected = walked(edges, [], [], 0)
-  order = order_from("0") catch :import_cycle(files) {
+fn expect_plain_walk(imports: [Import], top: File, spelling: Spelling) {
+  write_project(imports)
+  expected = walked(imports, [], [], top)
+  order = order_from(spelled("", top, spelling)) catch :import_cycle(files) {
     expect expected is none and not files.is_empty() and Set.of(files).size == files.size
     for at, file in files {
-      expect edges.any(((from, to)) => "{from}" == file and "{to}" == files[(at + 1) % files.size])
+      next = files[(at + 1) % files.size]
+      expect imports.any(each => paths[each.from] == file and paths[each.to] == next)
     }
 
     return
   }
 
-  expect expected is some(numbers) and order == numbers.map(file => "{file}")
+  expect expected is some(numbers) and order == numbers.map(file => paths[file])
+}
+
+test "any imports give the order of a plain walk, or a real cycle" (
+  imports: List<Import>,
+  top: File,
+  spelling: Spelling,
+) {
+  expect_plain_walk(imports, top, spelling)
+}
+
+// Most long lists of imports have a cycle, so here each one is turned to point down the ranks.
+test "imports with no cycle are accepted, however they meet" (
+  imports: List<Import>,
+  ranks: [u8; 8],
+  spelling: Spelling,
+) {
+  downward = imports.filter(each => each.from != each.to).map(each => {
+    is_down = (ranks[each.from], each.from) > (ranks[each.to], each.to)
+    if is_down { each } else { Import { ..each, from: each.to, to: each.from } }
+  })
+
+  top = downward.map(each => each.from).max_by(file => (ranks[file], file)) else 0
+  expect walked(downward, [], [], top) is not none
+  expect_plain_walk(downward, top, spelling)
 }

@@ -68,3 +68,21 @@ test "what isn't a file is refused with the reason" {
   expect project.open(imported("a\0b")) fails :unreadable(_, :invalid)
   expect Project.new("elsewhere").open(Reference { name: "ci.json" }) fails :unreadable(_, :missing)
 }
+
+test "a link with an absolute target is followed if that's inside the project" {
+  project = sample_project()
+  file_details.make_symlink("/here/repo/ci.json", "repo/parts/top.json")
+  expect project.locate(imported("top.json")) == "ci.json"
+}
+
+test "a link that leads to itself is refused" {
+  project = sample_project()
+  file_details.make_symlink("loop", "repo/parts/loop")
+  expect project.open(imported("loop")) fails :unreadable(_, :invalid)
+}
+
+test "the root of the file system can't be a project folder" {
+  _ = sample_project()
+  reference = Reference { name: "here/repo/ci.json" }
+  expect Project.new(each("/", "/here/..")).open(reference) fails :out_of_reach(reference)
+}
