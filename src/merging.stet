@@ -2,19 +2,22 @@
 
 import ./matrix { Axis, AxisValue, Matrix }
 import ./problem { Problem }
-import ./rules { has_just_the_names, has_just_the_values, has_no_repeats }
+import ./rules {
+  credits_the_first, excludes_unknown_axis, has_just_the_names, has_just_the_values, has_no_repeats,
+  is_from_first, is_merged, names_unknown_axis,
+}
 
 // Entries keep the order of `parts`, and apply to the whole matrix, whichever part they're from.
 pub fn merge(parts: [Matrix]) -> Matrix fails Problem {
-  claim if succeeds {
-    has_no_repeats(result.axes)
-      and has_just_the_names(result.axes, parts.flat_map(part => part.axes))
-      and has_just_the_values(result.axes, parts.flat_map(part => part.axes))
-  }
+  claim if succeeds { is_merged(result, parts) }
 
-  claim if succeeds {
-    result.exclusions == parts.flat_map(part => part.exclusions)
-      and result.includes == parts.flat_map(part => part.includes)
+  // There's one reason to refuse, and the refusal names an exclusion that really has the fault.
+  claim fails == excludes_unknown_axis(parts)
+  claim if fails Problem(problem) {
+    problem is :unknown_axis(place, key)
+      and any exclusion in parts.flat_map(part => part.exclusions) {
+        exclusion.place == place and names_unknown_axis(exclusion, key, parts)
+      }
   }
 
   axes = merge_axes(parts.flat_map(part => part.axes))
@@ -37,6 +40,7 @@ fn merge_axes(axes: [Axis]) -> List<Axis> {
   claim has_no_repeats(result)
   claim has_just_the_names(result, axes)
   claim has_just_the_values(result, axes)
+  claim credits_the_first(result, axes)
 
   var by_name = Map<Text, Map<Text, AxisValue>>()
   for at, axis in axes {
@@ -46,10 +50,11 @@ fn merge_axes(axes: [Axis]) -> List<Axis> {
     }
 
     invariant every name, values in by_name {
-      every value, kept in values {
-        kept.value == value
-          and any source in axes { source.name == name and source.values.has(kept) }
-      }
+      every value, kept in values { kept.value == value and is_from_first(kept, name, axes) }
+    }
+
+    invariant every name, _ in by_name {
+      any source in axes { source.name == name }
     }
 
     add_new_values(edit by_name.get_or_insert(axis.name, Map()), axis)
@@ -62,7 +67,11 @@ fn add_new_values(edit values: Map<Text, AxisValue>, axis: Axis) {
   claim every listed in axis.values { values.has(listed.value) }
   claim every value, _ in old values { values.has(value) }
   claim every value, kept in values {
-    (old values).get(value) == kept or (kept.value == value and axis.values.has(kept))
+    if (old values).has(value) {
+      (old values).get(value) == kept
+    } else {
+      kept.value == value and axis.values.has(kept)
+    }
   }
 
   for listed in axis.values {

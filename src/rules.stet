@@ -1,7 +1,7 @@
 // The terms that claims use to state the spec's rules. None of this is built into the library.
 
 import ./job { Job, Setting }
-import ./matrix { Axis, Entry, Matrix }
+import ./matrix { Axis, AxisValue, Entry, Matrix }
 
 // The setting has one of the axis's values, and names the file that lists it.
 pub spec fn is_from_axis(setting: Setting, axis: Axis) -> Bool {
@@ -133,5 +133,46 @@ pub spec fn has_just_the_values(merged: [Axis], listed: [Axis]) -> Bool {
 pub spec fn has_no_repeats(axes: [Axis]) -> Bool {
   every i in 0..axes.size {
     has_distinct_values(axes[i]) and every j in 0..i { axes[i].name != axes[j].name }
+  }
+}
+
+pub spec fn lists(axis: Axis, name: Str, value: Str) -> Bool {
+  axis.name == name and any each in axis.values { each.value == value }
+}
+
+// `kept` is from the first of the axes with this name to list its value.
+pub spec fn is_from_first(kept: AxisValue, name: Str, listed: [Axis]) -> Bool {
+  any i in 0..listed.size {
+    listed[i].name == name
+      and listed[i].values.has(kept)
+      and every earlier in 0..i { not lists(listed[earlier], name, kept.value) }
+  }
+}
+
+pub spec fn credits_the_first(merged: [Axis], listed: [Axis]) -> Bool {
+  every joined in merged {
+    every kept in joined.values { is_from_first(kept, joined.name, listed) }
+  }
+}
+
+// The matrix has all that the parts say, and nothing else.
+pub spec fn is_merged(matrix: Matrix, parts: [Matrix]) -> Bool {
+  listed = parts.flat_map(part => part.axes)
+  has_no_repeats(matrix.axes)
+    and has_just_the_names(matrix.axes, listed)
+    and has_just_the_values(matrix.axes, listed)
+    and credits_the_first(matrix.axes, listed)
+    and matrix.exclusions == parts.flat_map(part => part.exclusions)
+    and matrix.includes == parts.flat_map(part => part.includes)
+}
+
+// The exclusion has this key, which isn't an axis in any of the parts.
+pub spec fn names_unknown_axis(exclusion: Entry, key: Str, parts: [Matrix]) -> Bool {
+  exclusion.values.has(key) and not parts.flat_map(part => part.axes).any(axis => axis.name == key)
+}
+
+pub spec fn excludes_unknown_axis(parts: [Matrix]) -> Bool {
+  any exclusion in parts.flat_map(part => part.exclusions) {
+    any key, _ in exclusion.values { names_unknown_axis(exclusion, key, parts) }
   }
 }
