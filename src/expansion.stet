@@ -4,8 +4,8 @@ import ./combinations { Combination }
 import ./job { Job, Setting }
 import ./matrix { Entry, Matrix }
 import ./rules {
-  are_extras, differ, has_no_repeats, fits_nothing, fitting, has_key, is_from_last,
-  is_job_of_combination, is_job_of_entry, is_wanted, would_overwrite,
+  are_extras, differ, ends_with_own_jobs, has_each_key_once, has_no_repeats, fits_nothing, fitting,
+  has_key, is_from_last, is_job_of_combination, is_job_of_entry, is_wanted, would_overwrite,
 }
 
 // Returns a job for each combination, and then one for each include that fits none of them.
@@ -45,6 +45,12 @@ pub fn jobs_of(matrix: Matrix) -> List<Job> {
     }
   }
 
+  // No include makes two jobs, and no job has two values for a key.
+  claim ends_with_own_jobs(result, matrix)
+  claim if has_no_repeats(matrix.axes) {
+    every job in result { has_each_key_once(job.settings) }
+  }
+
   // Whatever "fits" means, no include is silently dropped.
   claim every entry in matrix.includes {
     any job in result { job.includes.has(entry.place) }
@@ -53,6 +59,11 @@ pub fn jobs_of(matrix: Matrix) -> List<Job> {
   remaining = combinations.remaining(matrix.axes, matrix.exclusions)
   unfitted = matrix.includes.filter(entry => not remaining.any(each => fits(entry, each)))
   prove every entry in unfitted { matrix.includes.has(entry) and fits_nothing(entry, matrix) }
+  prove every entry in matrix.includes {
+    fits_nothing(entry, matrix) == not remaining.any(each => fits(entry, each))
+  }
+
+  prove identical(unfitted, matrix.includes.filter(entry => fits_nothing(entry, matrix)))
   var jobs = remaining.map(combination => extended(combination, matrix.includes))
   prove every i in 0..jobs.size {
     is_wanted(remaining[i], matrix.axes, matrix.exclusions)

@@ -31,6 +31,11 @@ pub data Job {
 
 // Returns the job's value for `key`, or none if it has no such key.
 export fn Job.value(self, key: Str) -> Text? {
+  claim (result is none) == @settings.all(setting => setting.key != key)
+  claim if result is some(value) {
+    any setting in @settings { setting.key == key and setting.value == value }
+  }
+
   @settings.first_where(setting => setting.key == key)?.value
 }
 

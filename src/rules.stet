@@ -74,11 +74,12 @@ pub spec fn fitting(includes: [Entry], combination: [Setting]) -> [Entry] {
   includes.filter(entry => not would_overwrite(entry, combination))
 }
 
-// `extras` has each key of the entries that isn't an axis, and nothing else.
+// `extras` has each key of the entries that isn't an axis, once, and nothing else.
 pub spec fn are_extras(extras: [Setting], combination: [Setting], entries: [Entry]) -> Bool {
-  (every extra in extras {
-    not has_key(combination, extra.key) and is_from_last(extra, entries)
-  })
+  has_each_key_once(extras)
+    and (every extra in extras {
+      not has_key(combination, extra.key) and is_from_last(extra, entries)
+    })
     and every entry in entries {
       every key, _ in entry.values { has_key(combination, key) or has_key(extras, key) }
     }
@@ -96,6 +97,7 @@ pub spec fn is_job_of_combination(job: Job, combination: [Setting], includes: [E
 pub spec fn is_job_of_entry(job: Job, entry: Entry) -> Bool {
   job.kind is :standalone
     and job.includes == [entry.place]
+    and has_each_key_once(job.settings)
     and (every setting in job.settings { is_from_entry(setting, entry) })
     and every key, _ in entry.values { has_key(job.settings, key) }
 }
@@ -105,6 +107,23 @@ pub spec fn fits_nothing(entry: Entry, matrix: Matrix) -> Bool {
   every wanted: List<Setting> {
     if is_wanted(wanted, matrix.axes, matrix.exclusions) { would_overwrite(entry, wanted) }
   }
+}
+
+// The combinations are followed by one job for each include that fits nothing, in their order.
+pub spec fn ends_with_own_jobs(jobs: [Job], matrix: Matrix) -> Bool {
+  unfitted = matrix.includes.filter(entry => fits_nothing(entry, matrix))
+  first = jobs.size - unfitted.size
+  first >= 0 and every i in 0..jobs.size {
+    if i < first {
+      jobs[i].kind is :combination
+    } else {
+      is_job_of_entry(jobs[i], unfitted[i - first])
+    }
+  }
+}
+
+pub spec fn has_each_key_once(settings: [Setting]) -> Bool {
+  settings.all_distinct(setting => setting.key)
 }
 
 pub spec fn has_just_the_names(merged: [Axis], listed: [Axis]) -> Bool {
