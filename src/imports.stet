@@ -1,7 +1,7 @@
 // Follows the imports from a top-level file.
 
-import graph { Graph }
 import ./fragment
+import ./import_order { are_all_reached, are_in_range }
 import ./matrix { Matrix }
 import ./problem { Problem, Reference }
 import ./project { Project }
@@ -15,22 +15,49 @@ pub fn load(project: Project, top_file: Str) -> List<Matrix> fails Problem {
   top = Reference { name: top_file }
   found[project.locate(top)] = top
   while matrices.size < found.size {
-    path = found.key_at(matrices.size)
+    invariant imports.size == matrices.size <= found.size and found.size > 0
+    invariant every list in imports {
+      every file in list { 0 <= file < found.size }
+    }
+
+    invariant every file in 1..found.size {
+      any importer in 0..min(file, imports.size) { imports[importer].has(file) }
+    }
+
+    path = copy found.key_at(matrices.size)
     parsed = fragment.parse(path, project.read(path, found.value_at(matrices.size)))
-    references = parsed.imports.map(name => Reference { name, imported_by: path })
-    imports.push(references.map(each => found.position_or_insert(project.locate(each), each)))
+    imports.push(number_imports(project, edit found, path, parsed.imports))
     matrices.push(parsed.matrix)
   }
 
-  merge_order(found.keys(), Graph.of_lists(imports)).map(file => matrices[file])
-}
-
-// Returns the files' numbers, depth first from the top-level file, which is number 0.
-fn merge_order(paths: [Text], imports: Graph) -> List<u32> fails Problem {
-  _ = imports.reverse_toposort() catch cycle {
-    fail Problem.import_cycle(cycle.nodes.map(file => paths[file]))
+  order = import_order.merge_order(imports) catch cycle {
+    fail Problem.import_cycle(cycle.files.map(file => found.key_at(file)))
   }
 
-  // allow(slow-guard): It checks a list of one item.
-  imports.postorder([0])
+  order.map(file => matrices[file])
+}
+
+// Returns the number of the file that each name leads to. A file that's new is added to `found`.
+fn number_imports(
+  project: Project,
+  edit found: Map<Text, Reference>,
+  importer: Str,
+  names: [Text],
+) -> List<Int> fails Problem {
+  claim found.size >= old found.size
+  claim if succeeds {
+    every file in result { 0 <= file < found.size }
+  }
+
+  claim if succeeds {
+    every file in old found.size..found.size { result.has(file) }
+  }
+
+  var numbers = List<Int>()
+  for name in names {
+    reference = Reference { name, imported_by: importer }
+    numbers.push(found.position_or_insert(project.locate(reference), reference))
+  }
+
+  numbers
 }
