@@ -3,11 +3,19 @@
 import json
 import ./matrix { Axis, AxisValue, Entry, Matrix, Place }
 import ./problem { Problem }
+import ./rules { are_listed_in, are_placed_in }
 
 // What one file says. `imports` has the names as they were written.
 pub data Fragment { imports: List<Text>, matrix: Matrix }
 
 pub fn parse(file: Str, contents: [u8]) -> Fragment fails Problem {
+  // A job's sources are copied from these, so each has to name this file and its own position.
+  claim if succeeds {
+    are_listed_in(result.matrix.axes, file)
+      and are_placed_in(result.matrix.exclusions, file)
+      and are_placed_in(result.matrix.includes, file)
+  }
+
   {
     document = json.parse_with(contents, json.Options { allow_comments: true })
     read_fragment(file, document.root())
@@ -32,6 +40,8 @@ fn read_fragment(file: Str, root: json.Node) -> Fragment {
 }
 
 fn read_axes(file: Str, node: json.Node) -> List<Axis> {
+  claim if succeeds { are_listed_in(result, file) }
+
   var axes = List<Axis>()
   if not node.has_value() { return axes }
   for member in node.entries() {
@@ -46,6 +56,8 @@ fn read_axes(file: Str, node: json.Node) -> List<Axis> {
 }
 
 fn read_entries(file: Str, node: json.Node) -> List<Entry> {
+  claim if succeeds { are_placed_in(result, file) }
+
   var entries = List<Entry>()
   if not node.has_value() { return entries }
   for item in node.items() {

@@ -1,20 +1,49 @@
 // Follows the imports from a top-level file.
 
 import ./fragment
-import ./import_order { are_all_reached, are_in_range }
+import ./import_order { are_all_reached, are_in_range, has_cycle, is_cycle, is_merge_order }
 import ./matrix { Matrix }
 import ./problem { Problem, Reference }
 import ./project { Project }
 
+// The files that a top-level file leads to. Each is numbered by its position in these lists, and
+// the top-level file is 0.
+data Files { paths: List<Text>, matrices: List<Matrix>, imports: List<List<Int>> }
+
 // Returns the matrix of each file that `top_file` leads to. Each is there once, after those of the
 // files that it imports, so an importer's includes override its fragments'.
 pub fn load(project: Project, top_file: Str) -> List<Matrix> fails Problem {
+  claim if succeeds {
+    any read_all(_, name) returned files { name == top_file and are_in_merge_order(result, files) }
+  }
+
+  // Once the files are read, they're refused exactly when they have a cycle, and one is named.
+  claim if fails { read_all called }
+  claim every read_all(_, _) returned files {
+    fails == has_cycle(files.imports) and if fails Problem(problem) { names_cycle(problem, files) }
+  }
+
+  in_merge_order(read_all(project, top_file))
+}
+
+// Reads each file that `top_file` leads to, and no other.
+fn read_all(project: Project, top_file: Str) -> Files fails Problem {
+  claim fails == has_met_bad_file()
+  claim if succeeds { are_numbered(result) }
+  claim if succeeds { leads_to(top_file, none, result.paths[0]) }
+  claim if succeeds {
+    every file in 0..result.paths.size {
+      was_read(result.paths[file], result.matrices[file], result.imports[file], result.paths)
+    }
+  }
+
   // Files are numbered as they're found, and read in that order. A loop does this, since a long
   // chain of imports would overflow the small stack that an async call gets.
   var found = Map<Text, Reference>(), matrices = List<Matrix>(), imports = List<List<Int>>()
   top = Reference { name: top_file }
   found[project.locate(top)] = top
   while matrices.size < found.size {
+    invariant not has_met_bad_file()
     invariant imports.size == matrices.size <= found.size and found.size > 0
     invariant every list in imports {
       every file in list { 0 <= file < found.size }
@@ -24,17 +53,18 @@ pub fn load(project: Project, top_file: Str) -> List<Matrix> fails Problem {
       any importer in 0..min(file, imports.size) { imports[importer].has(file) }
     }
 
+    invariant leads_to(top_file, none, found.key_at(0))
+    invariant every file in 0..matrices.size {
+      was_read(found.key_at(file), matrices[file], imports[file], found.keys())
+    }
+
     path = copy found.key_at(matrices.size)
     parsed = fragment.parse(path, project.read(path, found.value_at(matrices.size)))
     imports.push(number_imports(project, edit found, path, parsed.imports))
     matrices.push(parsed.matrix)
   }
 
-  order = import_order.merge_order(imports) catch cycle {
-    fail Problem.import_cycle(cycle.files.map(file => found.key_at(file)))
-  }
-
-  order.map(file => matrices[file])
+  Files { paths: found.keys(), matrices, imports }
 }
 
 // Returns the number of the file that each name leads to. A file that's new is added to `found`.
@@ -44,20 +74,86 @@ fn number_imports(
   importer: Str,
   names: [Text],
 ) -> List<Int> fails Problem {
-  claim found.size >= old found.size
-  claim if succeeds {
-    every file in result { 0 <= file < found.size }
-  }
-
+  claim fails == (Project.locate failed _)
+  claim (old found).keys().is_prefix_of(found.keys())
+  claim if succeeds { are_numbers_of(result, names, importer, found.keys()) }
   claim if succeeds {
     every file in old found.size..found.size { result.has(file) }
   }
 
   var numbers = List<Int>()
-  for name in names {
+  for at, name in names {
+    invariant (old found).keys().is_prefix_of(found.keys())
+    invariant are_numbers_of(numbers, names[..at], importer, found.keys())
+
     reference = Reference { name, imported_by: importer }
     numbers.push(found.position_or_insert(project.locate(reference), reference))
   }
 
   numbers
+}
+
+fn in_merge_order(files: Files) -> List<Matrix> fails Problem {
+  proved require are_numbered(files)
+  claim if succeeds { are_in_merge_order(result, files) }
+  claim fails == has_cycle(files.imports)
+  claim if fails Problem(problem) { names_cycle(problem, files) }
+
+  order = import_order.merge_order(files.imports) catch cycle {
+    fail Problem.import_cycle(cycle.files.map(file => files.paths[file]))
+  }
+
+  order.map(file => files.matrices[file])
+}
+
+// No path has two numbers, and imports lead from the top-level file to each of the others.
+spec fn are_numbered(files: Files) -> Bool {
+  files.paths.size == files.matrices.size == files.imports.size
+    and files.paths.all_distinct(path => path)
+    and are_in_range(files.imports)
+    and are_all_reached(files.imports)
+}
+
+spec fn has_met_bad_file() -> Bool {
+  Project.locate failed _ or Project.read failed _ or fragment.parse failed _
+}
+
+// `locate` found the file with this name at `path`.
+spec fn leads_to(name: Str, importer: Text?, path: Str) -> Bool {
+  any Project.locate(_, reference) returned located {
+    reference.name == name and reference.imported_by == importer and located == path
+  }
+}
+
+// Each number is that of the file which the name beside it leads to.
+spec fn are_numbers_of(numbers: [Int], names: [Text], importer: Text, paths: [Text]) -> Bool {
+  numbers.size == names.size and every at in 0..names.size {
+    0 <= numbers[at] < paths.size and leads_to(names[at], importer, paths[numbers[at]])
+  }
+}
+
+// The matrix and the imports are those that were parsed from the contents of the file at `path`.
+spec fn was_read(path: Text, matrix: Matrix, imports: [Int], paths: [Text]) -> Bool {
+  any fragment.parse(file, contents) returned parsed {
+    file == path
+      and Project.read(path: path) returned contents
+      and identical(parsed.matrix, matrix)
+      and are_numbers_of(imports, parsed.imports, path, paths)
+  }
+}
+
+spec fn are_in_merge_order(matrices: [Matrix], files: Files) -> Bool {
+  any order: List<Int> {
+    is_merge_order(order, files.imports)
+      and matrices.size == order.size
+      and every at, file in order { identical(matrices[at], files.matrices[file]) }
+  }
+}
+
+spec fn names_cycle(problem: Problem, files: Files) -> Bool {
+  problem is :import_cycle(named) and any cycle: List<Int> {
+    is_cycle(cycle, files.imports) and named.size == cycle.size and every at, file in cycle {
+      0 <= file < files.paths.size and named[at] == files.paths[file]
+    }
+  }
 }
