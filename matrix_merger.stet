@@ -6,9 +6,11 @@ import system
 import ./src/expansion
 import ./src/imports
 import ./src/job { Job }
+import ./src/matrix { Matrix }
 import ./src/merging
 import ./src/problem { Problem }
 import ./src/project { Project }
+import ./src/rules { are_jobs_of, excludes_unknown_axis, has_each_key_once, is_merged }
 
 // Lists the jobs of the matrix in `top_file`, whose name is relative to `project_folder`. No file
 // outside that folder is read. Combinations come first, with the last axis varying fastest, and
@@ -16,6 +18,29 @@ import ./src/project { Project }
 export fn expand(project_folder: Str, top_file: Str) waits -> List<Job> fails Problem {
   // Contents come only through the grant. The other function only looks up names in the folder.
   claim never uses files except [grants.Readable.read, file_details.resolve_inside_text]
+
+  // The jobs are those of the files that were loaded, merged into one matrix.
+  claim if succeeds {
+    any imports.load(_, name) returned parts {
+      name == top_file
+        and any matrix: Matrix { is_merged(matrix, parts) and are_jobs_of(result, matrix) }
+    }
+  }
+
+  claim if succeeds {
+    every job in result { has_each_key_once(job.settings) }
+  }
+
+  // A good matrix is never refused.
+  claim if fails {
+    imports.load failed _ or any imports.load(_, name) returned parts {
+      name == top_file and excludes_unknown_axis(parts)
+    }
+  }
+
+  claim every imports.load(_, _) returned parts {
+    if excludes_unknown_axis(parts) { fails }
+  }
 
   // The folder is the caller's own choice. Names from the files never become a path this way.
   project = Project.new(system.any_path(project_folder))

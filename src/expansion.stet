@@ -4,56 +4,22 @@ import ./combinations { Combination }
 import ./job { Job, Setting }
 import ./matrix { Entry, Matrix }
 import ./rules {
-  are_extras, differ, ends_with_own_jobs, has_each_key_once, has_no_repeats, fits_nothing, fitting,
-  has_key, is_from_last, is_job_of_combination, is_job_of_entry, is_wanted, would_overwrite,
+  are_extras, ends_with_own_jobs, fits_nothing, fitting, has_each_combination, has_each_key_once,
+  has_each_unfitted_include, has_key, has_no_other_jobs, has_no_repeats, is_from_last,
+  is_job_of_combination, is_job_of_entry, is_wanted, loses_no_include, repeats_no_combination,
+  would_overwrite,
 }
 
 // Returns a job for each combination, and then one for each include that fits none of them.
 pub fn jobs_of(matrix: Matrix) -> List<Job> {
-  // Each combination that isn't excluded is a job, and so is each include that fits none of them.
-  claim every wanted: Combination {
-    if is_wanted(wanted, matrix.axes, matrix.exclusions) {
-      any job in result { is_job_of_combination(job, wanted, matrix.includes) }
-    }
-  }
-
-  claim every entry in matrix.includes {
-    if fits_nothing(entry, matrix) {
-      any job in result { is_job_of_entry(job, entry) }
-    }
-  }
-
-  // There are no other jobs.
-  claim every job in result {
-    (any wanted: Combination {
-      is_wanted(wanted, matrix.axes, matrix.exclusions)
-        and is_job_of_combination(job, wanted, matrix.includes)
-    })
-      or any entry in matrix.includes {
-        fits_nothing(entry, matrix) and is_job_of_entry(job, entry)
-      }
-  }
-
-  // No combination runs twice.
-  claim if has_no_repeats(matrix.axes) {
-    every i in 0..result.size {
-      every j in 0..i {
-        if result[i].kind is :combination and result[j].kind is :combination {
-          differ(result[i].settings[..matrix.axes.size], result[j].settings[..matrix.axes.size])
-        }
-      }
-    }
-  }
-
-  // No include makes two jobs, and no job has two values for a key.
+  claim has_each_combination(result, matrix)
+  claim has_each_unfitted_include(result, matrix)
+  claim has_no_other_jobs(result, matrix)
   claim ends_with_own_jobs(result, matrix)
+  claim loses_no_include(result, matrix)
+  claim if has_no_repeats(matrix.axes) { repeats_no_combination(result, matrix) }
   claim if has_no_repeats(matrix.axes) {
     every job in result { has_each_key_once(job.settings) }
-  }
-
-  // Whatever "fits" means, no include is silently dropped.
-  claim every entry in matrix.includes {
-    any job in result { job.includes.has(entry.place) }
   }
 
   remaining = combinations.remaining(matrix.axes, matrix.exclusions)

@@ -109,6 +109,67 @@ pub spec fn fits_nothing(entry: Entry, matrix: Matrix) -> Bool {
   }
 }
 
+// Each combination that isn't excluded is a job.
+pub spec fn has_each_combination(jobs: [Job], matrix: Matrix) -> Bool {
+  every wanted: List<Setting> {
+    if is_wanted(wanted, matrix.axes, matrix.exclusions) {
+      any job in jobs { is_job_of_combination(job, wanted, matrix.includes) }
+    }
+  }
+}
+
+// Each include that fits no combination is a job.
+pub spec fn has_each_unfitted_include(jobs: [Job], matrix: Matrix) -> Bool {
+  every entry in matrix.includes {
+    if fits_nothing(entry, matrix) {
+      any job in jobs { is_job_of_entry(job, entry) }
+    }
+  }
+}
+
+// Each job is one of those two kinds.
+pub spec fn has_no_other_jobs(jobs: [Job], matrix: Matrix) -> Bool {
+  every job in jobs {
+    (any wanted: List<Setting> {
+      is_wanted(wanted, matrix.axes, matrix.exclusions)
+        and is_job_of_combination(job, wanted, matrix.includes)
+    })
+      or any entry in matrix.includes {
+        fits_nothing(entry, matrix) and is_job_of_entry(job, entry)
+      }
+  }
+}
+
+// No combination runs twice.
+pub spec fn repeats_no_combination(jobs: [Job], matrix: Matrix) -> Bool {
+  every i in 0..jobs.size {
+    every j in 0..i {
+      if jobs[i].kind is :combination and jobs[j].kind is :combination {
+        differ(
+          jobs[i].settings.first_items(matrix.axes.size),
+          jobs[j].settings.first_items(matrix.axes.size),
+        )
+      }
+    }
+  }
+}
+
+// Whatever "fits" means, no include is silently dropped.
+pub spec fn loses_no_include(jobs: [Job], matrix: Matrix) -> Bool {
+  every entry in matrix.includes {
+    any job in jobs { job.includes.has(entry.place) }
+  }
+}
+
+pub spec fn are_jobs_of(jobs: [Job], matrix: Matrix) -> Bool {
+  has_each_combination(jobs, matrix)
+    and has_each_unfitted_include(jobs, matrix)
+    and has_no_other_jobs(jobs, matrix)
+    and ends_with_own_jobs(jobs, matrix)
+    and loses_no_include(jobs, matrix)
+    and repeats_no_combination(jobs, matrix)
+}
+
 // The combinations are followed by one job for each include that fits nothing, in their order.
 pub spec fn ends_with_own_jobs(jobs: [Job], matrix: Matrix) -> Bool {
   unfitted = matrix.includes.filter(entry => fits_nothing(entry, matrix))
