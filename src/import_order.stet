@@ -16,21 +16,25 @@ pub fn merge_order(imports: [List<Int>]) -> List<Int> fails Cycle {
   claim if fails Cycle(cycle) { is_cycle(cycle.files, imports) }
   claim if succeeds { not has_cycle(imports) }
 
-  // Each file on the trail imports the next. `followed` counts each file's finished imports.
+  // The trail is the files that the walk is inside. `followed` counts each file's finished imports.
   var trail: List<Int> = [0], order = List<Int>()
   var marks = List.filled(imports.size, Mark.unseen), followed = List.filled(imports.size, 0)
   marks[0] = :on_trail(0)
   while trail.last() is some(file) {
-    invariant marks.size == imports.size and followed.size == imports.size
     invariant are_marked(marks, trail, order)
     invariant marks[0] is not :unseen
+
+    // Each file on the trail imports the next, so an import of one of them closes a cycle.
     invariant is_chain(trail, imports)
+
+    // A file is only ordered once all of its imports are.
+    invariant follows_imports(order, imports)
+
     invariant every each in 0..imports.size {
       0 <= followed[each] <= imports[each].size
         and every k in 0..followed[each] { marks[imports[each][k]] is :ordered(_) }
     }
 
-    invariant follows_imports(order, imports)
     decreases (
       marks.count(mark => mark is :unseen),
       trail.size,
@@ -76,16 +80,13 @@ proof fn no_cycle(files: [Int], order: [Int], imports: [List<Int>]) {
   require is_merge_order(order, imports)
   claim not is_cycle(files, imports)
 
-  prove if is_cycle(files, imports) { 0 <= files[0] < imports.size and order.has(files[0]) } by {
-    cases files.size == 1
-  }
+  prove if is_cycle(files, imports) { 0 <= files[0] < imports.size and order.has(files[0]) }
 
   if is_cycle(files, imports)
       and order.find_where(file => files.has(file)) is some(first)
       and files.find(order[first]) is some(at) {
     next = if at + 1 < files.size { files[at + 1] } else { files[0] }
     prove imports[order[first]].has(next)
-    prove files.has(next)
   }
 }
 

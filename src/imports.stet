@@ -83,7 +83,6 @@ fn number_imports(
 
   var numbers = List<Int>()
   for at, name in names {
-    invariant (old found).keys().is_prefix_of(found.keys())
     invariant are_numbers_of(numbers, names[..at], importer, found.keys())
 
     reference = Reference { name, imported_by: importer }
