@@ -42,6 +42,9 @@ export fn expand(project_folder: Str, top_file: Str) waits -> List<Job> fails Pr
     if excludes_unknown_axis(parts) { fails }
   }
 
+  // A refusal from loading, such as a cycle, reaches the caller as it is.
+  claim if imports.load failed _ { fails Problem(problem) and imports.load failed problem }
+
   // The folder is the caller's own choice. Names from the files never become a path this way.
   project = Project.new(system.any_path(project_folder))
   expansion.jobs_of(merging.merge(imports.load(project, top_file)))
