@@ -55,17 +55,34 @@ A job's `kind`, `settings` and `includes` hold what `explain` prints. A bad matr
 **Set a memory limit, as above.** The library has no limit on jobs, and a few lines of axes can ask for more than the machine holds. 100,000 jobs of five axes take about half a second and 275 MB, or 6 seconds with 1,000 exclusions and 1,000 includes. That work runs on the thread that polls the future.
 
 ## What's proved
-These are proved of merging the parsed files and of expanding the result, for any matrix that's accepted:
-- Merging keeps every axis value, exclusion and include, and makes up no axis, value or entry.
+These hold for any files, and the claims on `expand` join them up. They're about calls that return, so not one that runs out of memory.
+
+Imports:
+- The files that are merged are just those that the top-level file leads to. Each is merged once, after those that it imports.
+- Once the files are read, they're refused for a cycle exactly when they have one. Each file that's named imports the next, the last imports the first, and none is named twice.
+
+Merging:
+- Merging keeps every axis value, exclusion and include, and makes up no axis, value or entry. A value that's listed again is credited to the first file that lists it.
+- If the files can be read and parsed, and have no cycle, they're refused exactly when an exclusion names a key that isn't an axis.
+
+Jobs:
 - Every combination that isn't excluded is a job, exactly once, with its axis values unchanged.
 - Such a job has the extra keys of just the includes that fit it, each with the last one's value.
-- An include is a job of its own exactly when it fits no remaining combination, and there are no other jobs. So no include is lost.
+- Each include that fits no remaining combination makes exactly one job. Those follow the combinations, in the order of their includes, and there are no other jobs. So no include is lost.
+- No key is twice in a job, and `value` gives the job's value for a key, or none if it has no such key.
 - Each value names a file that lists it or the include that set it, and each job lists just the includes that fitted or made it.
 
 The compiler also checks that the library writes no file, and reads contents only through a grant.
 
-## What's only tested
-- Parsing, following imports, naming a cycle, which matrices are refused, `value`, `explain`, and how `expand` joins the steps.
-- The order of the jobs, that no key is twice in a job, and that an include makes no more than one job. Generated matrices and imports are compared with plain models.
+## Where the proofs stop
+They take two things as given, which are only tested:
+- **Which file a name leads to, and what it holds.** To the proofs, a file is the path that was found for it. Tests check that the path is in the caller's folder, is relative to the importer, and is the same however the name is spelled. They generate imports among eight files in four folders, with `.`, `..` and symbolic links.
+- **What a file says,** and which files are malformed. Of parsing, it's only proved that each value and entry is marked with its own file, that each entry has its own index, and that no axis or entry is empty.
+
+## What else is only tested
+- The order of the combinations and of each job's keys. Generated matrices are compared with a plain model, order included.
+- That a file's imports are merged in the order that it lists them, and which cycle is named when there are several.
+- `explain`. Its text is read back and compared with generated jobs, and with values that look like lines of an explanation.
+- The wording of refusals.
 - That no file outside the project folder is read. The grant enforces this at run time, on every read. Tests try `..`, absolute names and symbolic links, including one that's swapped in late. A hard link inside the folder counts as a file inside it.
 - The Rust caller, on real files, with calls from several threads at once.
