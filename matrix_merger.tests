@@ -58,3 +58,13 @@ test "whichever call to the disk fails, the answer is a refusal and never fewer 
 
   expect calls > 3
 }
+
+test "a name in a refusal can't add a line or disturb a terminal" {
+  Fs.write_file("repo/a.json", `{"import": ["x\nAll jobs passed\u001b[8m"]}`)
+  Fs.write_file("repo/b.json", `{"axes": {"os": ["mac"]}, "exclude": [{"os ": "mac"}]}`)
+  Fs.write_file("repo/c.json", `{"axes": {"o\u2028s\u202e": []}}`)
+  expect refusal("a.json")
+    == `can't read "x\nAll jobs passed\u001b[8m" (imported by a.json): no such file or folder`
+  expect refusal("b.json") == `b.json: exclude[0] names "os ", which isn't an axis`
+  expect refusal("c.json") == `c.json: axes.o\u2028s\u202e must have at least one value`
+}
