@@ -26,3 +26,4 @@
 - Symbolic links are followed while they stay in the folder. A linked file is named by where it really is, and its imports are relative to that place.
 - Only the first problem is reported. A file that's missing or malformed comes before a cycle, and of several cycles, one is named.
 - `explain` writes a key, a value or a file's name as a JSON string if it's empty, or has a space of any kind, an `=`, a quote or a character that's unsafe to print. Those that are unsafe are escaped, so none can add a line or disturb a terminal.
+- A refusal's text is one line. It quotes names as `explain` does, and escapes what's unsafe in the reason that a file is malformed. A `Problem`'s fields aren't escaped.

@@ -83,6 +83,6 @@ They take two things as given, which are only tested:
 - The order of the combinations and of each job's keys. Generated matrices are compared with a plain model, order included.
 - That a file's imports are merged in the order that it lists them, and which cycle is named when there are several.
 - `explain`. Its text is read back and compared with generated jobs, and with values that look like lines of an explanation.
-- The wording of refusals.
+- The wording of refusals. Generated ones are checked to be one line that's safe to print, and their names are read back.
 - That no file outside the project folder is read. The grant enforces this at run time, on every read. Tests try `..`, absolute names and symbolic links, including one that's swapped in late. A hard link inside the folder counts as a file inside it.
 - The Rust caller, on real files, with calls from several threads at once.

@@ -1,7 +1,7 @@
 // A job, and the reasons that it exists.
 
-import json
 import ./matrix { Place }
+import ./quoting { word }
 
 // What gave a key its value.
 pub type Source =
@@ -68,26 +68,4 @@ fn source_text(source: Source) -> Text {
     :axis(file) => "an axis in {word(file)}"
     :include(place) => "include[{place.index}] in {word(place.file)}"
   }
-}
-
-// Quotes text that could be mistaken for several words, or for a line of the explanation.
-fn word(text: Str) -> Text {
-  is_plain =
-    text.chars.all(c => c is not '=' | '"' and not c.is_space() and not c.is_unsafe_to_print())
-  if is_plain and not text.is_empty() { text } else { quoted(text) }
-}
-
-// Writes a JSON string. JSON lets a line separator or a mark that reverses text stand as it is, so
-// those are escaped here.
-fn quoted(text: Str) -> Text {
-  var output = ""
-  for c in json.quote(text).chars {
-    if c.is_unsafe_to_print() {
-      for unit in "{c}".to_utf16() { output.add("\\u{unit.hex(4)}") }
-    } else {
-      output.push_char(c)
-    }
-  }
-
-  output
 }

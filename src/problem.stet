@@ -2,17 +2,19 @@
 
 import system
 import ./matrix { Place }
+import ./quoting { escaped, word }
 
 // A file's name as it was written, and the file that imports it, if it isn't the top-level one.
 pub data Reference { name: Text, imported_by: Text? = none }
 
 Reference is Shown {
   fn text(self) -> Text {
-    if @imported_by is some(importer) { "{@name} (imported by {importer})" } else { @name }
+    importer = @imported_by else return word(@name)
+    "{word(@name)} (imported by {word(importer)})"
   }
 }
 
-// Why no jobs were listed.
+// Why no jobs were listed. Its text is one line that's safe to print. Its fields aren't escaped.
 pub type Problem =
   // The name is absolute, leads out of the project folder, or passes a folder that's closed to us.
   | out_of_reach(Reference)
@@ -30,9 +32,14 @@ Problem is Shown {
     match self {
       :out_of_reach(file) => "{file} is outside the project folder, or in a folder that's closed"
       :unreadable(file, reason) => "can't read {file}: {reason}"
-      :malformed(file, reason) => "{file}: {reason}"
-      :import_cycle(files) => "cycle of imports: {(files + files.first_items(1)).join(" -> ")}"
-      :unknown_axis(at, key) => "{at.file}: exclude[{at.index}] names {key}, which isn't an axis"
+      :malformed(file, reason) => "{word(file)}: {escaped(reason)}"
+      :import_cycle(files) => {
+        names = (files + files.first_items(1)).map(file => word(file))
+        "cycle of imports: {names.join(" -> ")}"
+      }
+      :unknown_axis(at, key) => {
+        "{word(at.file)}: exclude[{at.index}] names {word(key)}, which isn't an axis"
+      }
     }
   }
 }
