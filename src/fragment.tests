@@ -55,3 +55,20 @@ test "a file that isn't one JSON object is refused" {
     == "ci.json: must be JSON, but has a syntax error at line 2, column 10"
   expect refusal(`{"axes": {"os": [1], "os": [2]}}`) == "ci.json: has a duplicate key in an object"
 }
+
+test "half a surrogate pair is refused, since different halves would read as the same text" {
+  contents = each(
+    `{"axes": {"dir": ["\udc80", "\udc81"]}}`,
+    `{"axes": {"\ud83d": [1]}}`,
+    `{"exclude": [{"dir": "a\udc80"}]}`,
+    `{"include": [{"\ude00\ud83d": 1}]}`,
+    `{"import": ["\udc80.json"]}`,
+  )
+  expect refusal(contents)
+    == `ci.json: has an escape from \ud800 to \udfff that's only half of a character`
+}
+
+test "a whole surrogate pair is read, and so is what only looks like half of one" {
+  fragment = parse("ci.json", `{"axes": {"a": ["\ud83d\ude00", "\\ud83d", "\ufffd"]}} // "\ud83d"`)
+  expect fragment.matrix.axes == [axis("a", "\u{1f600} \\ud83d \u{fffd}")]
+}
