@@ -21,7 +21,7 @@
 - Exclusions and includes apply to the whole merged matrix, whichever file they're in.
 - A job of its own has only its include's keys. No other include extends it, no exclusion removes it, and two equal includes make two jobs.
 - With no axes there are no combinations, so each include is a job. A matrix with no jobs gives an empty list.
-- These are refused: a part that isn't one of the four, a key that's twice in one object, an axis with no values, an entry with no keys, and an exclusion of a key that isn't an axis. An exclusion of a value that no file lists is allowed, and removes nothing.
+- These are refused: a part that isn't one of the four, a key that's twice in one object, an axis with no values, an entry with no keys, an escape for half a surrogate pair, and an exclusion of a key that isn't an axis. An exclusion of a value that no file lists is allowed, and removes nothing.
 - The top-level file's name is relative to the project folder. An absolute name is refused, and so is a name that leaves the folder and comes back. The root of the file system can't be a project folder.
 - Symbolic links are followed while they stay in the folder. A linked file is named by where it really is, and its imports are relative to that place.
 - Only the first problem is reported. A file that's missing or malformed comes before a cycle, and of several cycles, one is named.

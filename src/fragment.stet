@@ -29,6 +29,12 @@ pub fn parse(file: Str, contents: [u8]) -> Fragment fails Problem {
 fn read_fragment(file: Str, root: json.Node) -> Fragment {
   // A misspelled "exclude" would otherwise run the jobs that it was meant to stop.
   root.deny_unknown_names(["import", "axes", "exclude", "include"])
+
+  // Every such half is read as U+FFFD, so values that differ would silently become one.
+  if json.has_lone_surrogate(root.json()) {
+    fail root.error("has an escape from \\ud800 to \\udfff that's only half of a character")
+  }
+
   Fragment {
     imports: root.at("import").opt_list(f: name => name.text(min: 1)) else [],
     matrix: Matrix {
