@@ -51,3 +51,28 @@ fn a_matrix_too_large_for_memory_stops_at_the_callers_limit() {
     project.write("ci.json", &with_axes(1, ""));
     assert_eq!(project.expand("ci.json").unwrap().len(), 10);
 }
+
+#[test]
+fn options_that_a_later_axis_rules_out_are_never_multiplied() {
+    let project = Project::new("late-axis");
+    let components: Vec<_> = (0..8).map(|n| format!("c{n}")).collect();
+
+    // Each component's file has three options, which are off in the other components' jobs.
+    for own in &components {
+        let (mut axes, mut exclusions) = (vec![], vec![]);
+        for option in ["debug", "lto", "static"] {
+            axes.push(format!(r#""{own}_{option}": ["off", "on"]"#));
+            for other in components.iter().filter(|other| *other != own) {
+                exclusions.push(format!(r#"{{"component": "{other}", "{own}_{option}": "on"}}"#));
+            }
+        }
+        let (axes, exclusions) = (axes.join(","), exclusions.join(","));
+        project.write(own, &format!(r#"{{"axes": {{{axes}}}, "exclude": [{exclusions}]}}"#));
+    }
+
+    // An importer is merged last, so its axis comes after all 24 options.
+    let top = format!(r#"{{"import": {components:?}, "axes": {{"component": {components:?}}}}}"#);
+    project.write("ci.json", &top);
+    let call = stet::Limits::new().memory(64 << 20).over(expand(project.folder(), "ci.json"));
+    assert_eq!(stet::block_on(call).unwrap().len(), 8 * 8);
+}
