@@ -28,11 +28,80 @@ pub fn remaining(axes: [Axis], exclusions: [Entry]) -> List<Combination> {
       if is_wanted(wanted, axes, exclusions) { combinations.has(wanted[..at]) }
     }
 
+    prove every wanted: Combination {
+      if is_wanted(wanted, axes, exclusions) {
+        can_be_completed(wanted[..at], axes[at + 1..], exclusions)
+      }
+    }
+
+    // Looking ahead only pays before an axis that multiplies the combinations.
+    if axis.values.size > 1 {
+      drop_dead_ends(edit combinations, axes[at + 1..], exclusions)
+    }
+
+    prove every wanted: Combination {
+      if is_wanted(wanted, axes, exclusions) { combinations.has(wanted[..at]) }
+    }
+
     combinations = with_axis(combinations, axis)
+    prove every wanted: Combination {
+      if is_wanted(wanted, axes, exclusions) { combinations.has(wanted[..at + 1]) }
+    } by {
+      prove if is_wanted(wanted, axes, exclusions) {
+        wanted[..at + 1] == wanted[..at] + [wanted[at]] and is_from_axis(wanted[at], axis)
+      }
+    }
+
     combinations.retain(combination => not is_excluded(combination, exclusions))
   }
 
   combinations
+}
+
+// Drops each partial combination for which every value of some later axis is excluded. Otherwise it
+// would be multiplied by all the axes in between, only to be thrown away.
+fn drop_dead_ends(edit combinations: List<Combination>, later: [Axis], exclusions: [Entry]) {
+  claim every each in combinations { (old combinations).has(each) }
+  claim if all_differ(old combinations) { all_differ(combinations) }
+  claim every each in old combinations {
+    if can_be_completed(each, later, exclusions) { combinations.has(each) }
+  }
+
+  for axis in later {
+    invariant every each in combinations { (old combinations).has(each) }
+    invariant if all_differ(old combinations) { all_differ(combinations) }
+    invariant every each in old combinations {
+      if can_be_completed(each, later, exclusions) { combinations.has(each) }
+    }
+
+    naming = exclusions.filter(exclusion => exclusion.values.has(axis.name))
+    combinations.retain(combination => not is_dead_end(combination, axis, naming))
+  }
+}
+
+fn is_dead_end(combination: [Setting], axis: Axis, exclusions: [Entry]) -> Bool {
+  claim every whole: Combination {
+    if result and combination.is_prefix_of(whole) and has_value_of(whole, axis) {
+      is_ruled_out(whole, exclusions)
+    }
+  }
+
+  axis.values.all(listed => exclusions.any(exclusion => exclusion.values.all((key, value) => {
+    if key == axis.name { value == listed.value } else { has_setting(combination, key, value) }
+  })))
+}
+
+// The combination begins one that has a value of each later axis, and isn't excluded.
+spec fn can_be_completed(combination: [Setting], later: [Axis], exclusions: [Entry]) -> Bool {
+  any whole: Combination {
+    combination.is_prefix_of(whole)
+      and not is_ruled_out(whole, exclusions)
+      and every axis in later { has_value_of(whole, axis) }
+  }
+}
+
+spec fn has_value_of(settings: [Setting], axis: Axis) -> Bool {
+  any setting in settings { is_from_axis(setting, axis) }
 }
 
 fn with_axis(combinations: [Combination], axis: Axis) -> List<Combination> {
@@ -85,6 +154,10 @@ fn is_excluded(combination: [Setting], exclusions: [Entry]) -> Bool {
   claim result == is_ruled_out(combination, exclusions)
 
   exclusions.any(exclusion => exclusion.values.all((key, value) => {
-    combination.any(setting => setting.key == key and setting.value == value)
+    has_setting(combination, key, value)
   }))
+}
+
+fn has_setting(combination: [Setting], key: Str, value: Str) -> Bool {
+  combination.any(setting => setting.key == key and setting.value == value)
 }
