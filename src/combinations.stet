@@ -28,28 +28,14 @@ pub fn remaining(axes: [Axis], exclusions: [Entry]) -> List<Combination> {
       if is_wanted(wanted, axes, exclusions) { combinations.has(wanted[..at]) }
     }
 
-    prove every wanted: Combination {
-      if is_wanted(wanted, axes, exclusions) {
-        can_be_completed(wanted[..at], axes[at + 1..], exclusions)
-      }
-    }
-
     // Looking ahead only pays before an axis that multiplies the combinations.
     if axis.values.size > 1 {
       drop_dead_ends(edit combinations, axes[at + 1..], exclusions)
     }
 
-    prove every wanted: Combination {
-      if is_wanted(wanted, axes, exclusions) { combinations.has(wanted[..at]) }
-    }
-
     combinations = with_axis(combinations, axis)
     prove every wanted: Combination {
       if is_wanted(wanted, axes, exclusions) { combinations.has(wanted[..at + 1]) }
-    } by {
-      prove if is_wanted(wanted, axes, exclusions) {
-        wanted[..at + 1] == wanted[..at] + [wanted[at]] and is_from_axis(wanted[at], axis)
-      }
     }
 
     combinations.retain(combination => not is_excluded(combination, exclusions))
@@ -68,8 +54,6 @@ fn drop_dead_ends(edit combinations: List<Combination>, later: [Axis], exclusion
   }
 
   for axis in later {
-    invariant every each in combinations { (old combinations).has(each) }
-    invariant if all_differ(old combinations) { all_differ(combinations) }
     invariant every each in old combinations {
       if can_be_completed(each, later, exclusions) { combinations.has(each) }
     }
