@@ -52,7 +52,9 @@ async fn show_jobs() -> Result<(), Box<dyn std::error::Error>> {
 
 A job's `kind`, `settings` and `includes` hold what `explain` prints. A bad matrix is a `stet::Error::Failed(Problem)`, such as `Problem::ImportCycle(files)`.
 
-**Set a memory limit, as above.** The library has no limit on jobs, and a few lines of axes can ask for more than the machine holds. 100,000 jobs of five axes take about half a second and 275 MB, or 6 seconds with 1,000 exclusions and 1,000 includes. That work runs on the thread that polls the future.
+**Set a memory limit, as above.** The library has no limit on jobs, and a few lines of axes can ask for more than the machine holds. 100,000 jobs of five axes take about half a second and 275 MB, or 6 seconds with 1,000 exclusions and 1,000 includes. The limit doesn't bound time, which grows with the combinations times the exclusions and includes. Even a few jobs can reach the limit, if most combinations are only ruled out by two or more late axes together. List such axes first.
+
+**The call blocks the thread that polls it,** both as it reads the files and as it lists the jobs. So a timeout around the future can't stop it. If that thread has other work, make the call on another, as with Tokio's `spawn_blocking` and `stet::block_on`.
 
 ## What's proved
 These hold for any files, and the claims on `expand` join them up. They're about calls that return, so not one that runs out of memory.
@@ -82,6 +84,7 @@ They take two things as given, which are only tested:
 ## What else is only tested
 - The order of the combinations and of each job's keys. Generated matrices are compared with a plain model, order included.
 - That a file's imports are merged in the order that it lists them, and which cycle is named when there are several.
+- That combinations which one later axis rules out don't fill memory, wherever that axis is.
 - `explain`. Its text is read back and compared with generated jobs, and with values that look like lines of an explanation.
 - The wording of refusals. Generated ones are checked to be one line that's safe to print, and their names are read back.
 - That no file outside the project folder is read. The grant enforces this at run time, on every read. Tests try `..`, absolute names and symbolic links, including one that's swapped in late. A hard link inside the folder counts as a file inside it.

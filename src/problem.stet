@@ -20,7 +20,7 @@ pub type Problem =
   | out_of_reach(Reference)
   // The file is missing, or can't be read for another reason.
   | unreadable(file: Reference, reason: system.FsError)
-  // A file isn't written as a matrix. The reason says where in it the mistake is.
+  // A file isn't written as a matrix. The reason says what the mistake is, and usually where.
   | malformed(file: Text, reason: Text)
   // Each of these files imports the next, and the last one imports the first.
   | import_cycle(List<Text>)
