@@ -1,35 +1,35 @@
 # Notes
 
 ## Open questions
-- **When does an include become a job of its own?** Read word for word, SPEC.md makes it one as soon as it clashes with any combination. Then `os: linux, coverage: true` would be an extra job whenever the matrix has a second system. So, as in GitHub Actions, it becomes a job only if it fits no combination that the exclusions left.
-- **What do the files look like?** SPEC.md gives no format, so they're JSON with comments.
-- **Should an include bring back a value that I excluded?** Exclude `os: windows` in the example project, and a fragment's `os: windows, shell: powershell` fits nothing. So it runs as a Windows job with no compiler. The alternative is to drop or refuse an include that fits only excluded combinations.
-- **Should an exclusion of a value that no file lists be refused?** It's allowed, so that projects can share a fragment of exclusions. But then `os: windwos` silently lets the Windows jobs run.
-- **Is it enough that the runner can await the call, though it blocks?** In a library, Stet reads files on the thread that polls, so the future is ready at its first poll. Reads that really wait would have to be the runner's own, and it would then have to confine them in place of the grant.
-- **Should the library limit jobs or time?** It doesn't, and the caller can only limit memory. 140 KB of exclusions over 100,000 jobs took 22 seconds. A build with `--cancelable` would let the caller set a time limit, and may be a third slower.
-- **Is a hard link a file inside the folder?** It's taken as one, even if its other name is outside. Two hard links to one file are two files, so its includes apply twice. The alternative is to refuse any file with several links, which some caches and checkouts make.
+None.
 
 ## Rules that must always hold
-1. Every combination of my axes runs, once, unless I excluded it.
+1. Every combination of my axes runs, once, unless I excluded it. With variants, every combination of every variant runs once in that variant.
 2. A combination that I excluded doesn't run, unless an include of mine asks for it again as a job of its own.
 3. An include never changes the axis values of a combination.
-4. No include is lost. It adds its extra keys to every combination that it fits, and if it fits none, it's a job of its own.
-5. What a job says about where its values came from is true.
-6. A cycle of imports is refused, and I'm told just the files that form it.
+4. No include is lost. It adds its extra keys to every combination that it fits, and if it fits none, it's a job of its own. The one exception is an include in an own file whose variants are all switched off.
+5. What a job says about its variant, and about where its values came from, is true.
+6. A cycle of imports, variants or both is refused, and I'm told just the files that form it.
 7. No file outside my project folder is read.
+8. Variants never mix. Each value in a variant's combination comes from the shared files or its own files, and only their exclusions can remove it.
 
 ## Other rules
 - A value is a string, a number, `true` or `false`, and is compared and returned as its text. So `13` equals `"13"`, and `3.10` isn't `3.1`.
-- Combinations come first, with the last axis varying fastest. Axes and values are in the order that they first appear in the merged files. Jobs of their own follow, in the order of their includes.
+- Combinations come first, variant by variant, with the last axis varying fastest. Axes and values are in the order that they first appear in the merged files. Jobs of their own follow, in the order of their includes: the shared files' first, then those of each variant's own files, each file in its first place.
 - A combination's keys are its axes, and then its extra keys in the order that they were first added. A job of its own has its keys in the order that they were written.
 - A value that's listed twice for an axis counts once, and is credited to the first file that lists it.
-- Exclusions and includes apply to the whole merged matrix, whichever file they're in.
-- A job of its own has only its include's keys. No other include extends it, no exclusion removes it, and two equal includes make two jobs.
-- A part that's `null` counts as left out.
+- The shared files are the top-level file and all that it leads to by imports. Their lists of variants are joined in merge order, and a file that's listed twice counts once, in its first place.
+- A variant's own files are the listed file and all that it leads to by imports, less the shared files. Its matrix is the shared files and then its own. The shared files alone make combinations only if there are no variants. Equal combinations in two variants are two jobs.
+- An exclusion or include applies to each variant whose matrix has its file, or with no variants, to the one matrix. For that entry, a key is an axis if it's an axis in any of those, even one that's switched off. In a variant that lacks such an axis, the entry removes nothing and fits nothing.
+- A variant is switched off if it has axes, and all of its combinations are excluded.
+- An include is a job of its own only if it fits no remaining combination in any variant that it applies to. So it can bring back a value that was excluded: exclude `os: windows`, and a shared `os: windows, shell: powershell` runs by itself.
+- A job of its own has only its include's keys, and no variant. No other include extends it, no exclusion removes it, and two equal includes make two jobs.
+- A part that's `null` counts as left out, and so does an empty list of variants.
 - With no axes there are no combinations, so each include is a job. A matrix with no jobs gives an empty list.
-- These are refused: a part that isn't one of the four, a key that's twice in one object, an axis with no values, an entry with no keys, an escape for half a surrogate pair, and an exclusion of a key that isn't an axis. An exclusion of a value that no file lists is allowed, and removes nothing.
+- These are refused: a part that isn't one of the five, a key that's twice in one object, an axis with no values, an entry with no keys, an escape for half a surrogate pair, a variant that's also a shared file, an own file that lists variants, and an exclusion of a key that's an axis in none of its variants. An exclusion of a value that no file lists is allowed, and removes nothing. So is one whose keys are all axes, but never in the same variant.
+- A variant's name is found, confined and refused as an import's is, and in the same words. So a missing variant is "imported by" the file that lists it, and a cycle through variants is a "cycle of imports".
 - The top-level file's name is relative to the project folder. An absolute name is refused, and so is a name that leaves the folder and comes back. The root of the file system can't be a project folder.
-- Symbolic links are followed while they stay in the folder. A linked file is named by where it really is, and its imports are relative to that place.
-- Only the first problem is reported. A file that's missing or malformed comes before a cycle, and of several cycles, one is named.
+- Symbolic links are followed while they stay in the folder. A linked file is named by where it really is, and its imports and variants are relative to that place. Two hard links to one file are two files.
+- Only the first problem is reported. The order is: a file that's missing or malformed, a cycle, a variant that's also shared, an own file that lists variants, and an exclusion. The variants that an own file lists are read too, so they can be missing or close a cycle. Of several cycles, one is named.
 - `explain` writes a key, a value or a file's name as a JSON string if it's empty, or has a space of any kind, an `=`, a quote or a character that's unsafe to print. Those that are unsafe are escaped, so none can add a line or disturb a terminal.
 - A refusal's text is one line. It quotes names as `explain` does, and escapes what's unsafe in the reason that a file is malformed. A `Problem`'s fields aren't escaped.
