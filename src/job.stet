@@ -23,6 +23,9 @@ pub type Kind =
 // One job for the runner.
 pub data Job {
   kind: Kind,
+  // The file of the variant that this is a combination in. A job of its own has none, and nor does
+  // any job of a project without variants.
+  variant: Text? = none,
   // Each key once. A combination's axes come first, in their order.
   settings: List<Setting>,
   // The includes that made or fitted this job, in the order that they were applied.
@@ -44,6 +47,7 @@ export fn Job.value(self, key: Str) -> Text? {
 export fn Job.explain(self) -> Text {
   var lines: List<Text> = [@settings.map(setting => setting.pair()).join(" ")]
   lines.push(match @kind {
+    :combination if @variant is some(file) => "  a combination of the axes, in variant {word(file)}"
     :combination => "  a combination of the axes"
     :standalone => "  a job of its own, since its include fits no combination"
   })

@@ -26,6 +26,13 @@ test "a combination shows its axis values and every include that fitted it" {
     """
 }
 
+test "a combination names its variant, with the usual quoting" {
+  expect Job { ..covered_job(), variant: "ci/win.json" }.explain().lines()[1]
+    == "  a combination of the axes, in variant ci/win.json"
+  expect Job { ..covered_job(), variant: "ci/old win.json" }.explain().lines()[1]
+    == `  a combination of the axes, in variant "ci/old win.json"`
+}
+
 test "a job of its own says so, and odd values are quoted" {
   settings: List<Setting> = [
     Setting { key: "flags", value: "-O2\n-g", source: :include(place(1)) },

@@ -5,7 +5,13 @@ import ../src/job { Job, Kind, Setting, Source }
 import ../src/matrix { Place }
 
 // What an explanation says. `unused` has the includes that fit, but set none of the values.
-data Reading { title: List<(Text, Text)>, kind: Kind, settings: List<Setting>, unused: List<Place> }
+data Reading {
+  title: List<(Text, Text)>,
+  kind: Kind,
+  variant: Text? = none,
+  settings: List<Setting>,
+  unused: List<Place>,
+}
 
 type Reader { rest: Text }
 
@@ -66,6 +72,8 @@ fn reading_of(explanation: Str) -> Reading {
   if not reader.skips("\n  a combination of the axes") {
     reader.past("\n  a job of its own, since its include fits no combination")
     reading.kind = :standalone
+  } else if reader.skips(", in variant ") {
+    reading.variant = reader.word()
   }
 
   while not reader.rest.is_empty() {
@@ -95,7 +103,7 @@ fn reading_of(explanation: Str) -> Reading {
 // An include that fits, and the keys and values that the job has from it.
 data Applied { file: Text, pairs: List<(Text, Text)> }
 
-fn expect_faithful(kind: Kind, axes: [(Text, Text, Text)], includes: [Applied]) {
+fn expect_faithful(kind: Kind, variant: Text?, axes: [(Text, Text, Text)], includes: [Applied]) {
   var settings = axes.map(((key, value, file)) => Setting { key, value, source: :axis(file) })
   var places = List<Place>(), unused = List<Place>()
   for at, include in includes {
@@ -112,18 +120,19 @@ fn expect_faithful(kind: Kind, axes: [(Text, Text, Text)], includes: [Applied]) 
   // An entry with no keys is refused, so no job is without settings.
   if settings.is_empty() { return }
 
-  job = Job { kind, settings, includes: places }
+  job = Job { kind, variant, settings, includes: places }
   title = settings.map(setting => (copy setting.key, copy setting.value))
-  expect reading_of(job.explain()) == Reading { title, kind, settings, unused }
+  expect reading_of(job.explain()) == Reading { title, kind, variant, settings, unused }
   expect job.explain().chars.all(c => c == '\n' or not c.is_unsafe_to_print())
 }
 
 test "an explanation says just what its job holds" (
   kind: Kind,
+  variant: Text?,
   axes: List<(Text, Text, Text)>,
   includes: List<Applied>,
 ) {
-  expect_faithful(kind, axes, includes)
+  expect_faithful(kind, if kind is :combination { variant } else { none }, axes, includes)
 }
 
 test "no key, value or file name can pass for a part of the explanation, or disturb a terminal" {
@@ -145,5 +154,6 @@ test "no key, value or file name can pass for a part of the explanation, or dist
     Applied { file: odd, pairs: [] },
     Applied { file: odd, pairs: [(odd, odd)] },
   ]
-  expect_faithful(:combination, [(odd, odd, odd)], includes)
+  expect_faithful(:combination, none, [(odd, odd, odd)], includes)
+  expect_faithful(:combination, odd, [(odd, odd, odd)], includes)
 }
