@@ -6,23 +6,30 @@ pub data Cycle { files: List<Int> }
 // How far the walk has got with a file. The number is its position in the trail or in the order.
 type Mark = unseen | on_trail(Int) | ordered(Int)
 
-// Walks depth first from the top-level file. The graph library has such a walk, but its claims
-// don't cover cycles. A loop does this, since a long chain of imports would overflow the small
-// stack that an async call gets.
-pub fn merge_order(imports: [List<Int>]) -> List<Int> fails Cycle {
-  proved require are_in_range(imports) and are_all_reached(imports)
+// Lists the files that `start` leads to, by walking depth first. The graph library has such a walk,
+// but its claims don't cover cycles. A loop does this, since a long chain of imports would overflow
+// the small stack that an async call gets.
+pub fn merge_order(imports: [List<Int>], start: Int) -> List<Int> fails Cycle {
+  proved require are_in_range(imports) and 0 <= start < imports.size
   claim terminates
-  claim if succeeds { is_merge_order(result, imports) }
+  claim if succeeds { is_merge_order(result, imports, start) }
   claim if fails Cycle(cycle) { is_cycle(cycle.files, imports) }
-  claim if succeeds { not has_cycle(imports) }
+  claim if succeeds and start == 0 and are_all_reached(imports) {
+    (every file in 0..imports.size { result.has(file) }) and not has_cycle(imports)
+  }
 
   // The trail is the files that the walk is inside. `followed` counts each file's finished imports.
-  var trail: List<Int> = [0], order = List<Int>()
+  var trail: List<Int> = [start], order = List<Int>()
   var marks = List.filled(imports.size, Mark.unseen), followed = List.filled(imports.size, 0)
-  marks[0] = :on_trail(0)
+  marks[start] = :on_trail(0)
   while trail.last() is some(file) {
     invariant are_marked(marks, trail, order)
-    invariant marks[0] is not :unseen
+    invariant marks[start] is not :unseen
+    invariant every each in 0..imports.size {
+      marks[each] is :unseen or each == start or any importer in 0..imports.size {
+        marks[importer] is not :unseen and imports[importer].has(each)
+      }
+    }
 
     // Each file on the trail imports the next, so an import of one of them closes a cycle.
     invariant is_chain(trail, imports)
@@ -57,9 +64,13 @@ pub fn merge_order(imports: [List<Int>]) -> List<Int> fails Cycle {
     }
   }
 
-  proof has_every_file(order, imports, imports.size)
-  prove every files: List<Int> { not is_cycle(files, imports) } by {
-    no_cycle(files, order, imports)
+  prove if start == 0 and are_all_reached(imports) {
+    (every file in 0..imports.size { order.has(file) }) and not has_cycle(imports)
+  } by {
+    has_every_file(order, imports, imports.size)
+    prove every files: List<Int> { not is_cycle(files, imports) } by {
+      no_cycle(files, order, imports)
+    }
   }
 
   order
@@ -77,7 +88,7 @@ proof fn has_every_file(order: [Int], imports: [List<Int>], count: Int) {
 
 // The first file of a cycle to be merged would have to come after the one that it imports.
 proof fn no_cycle(files: [Int], order: [Int], imports: [List<Int>]) {
-  require is_merge_order(order, imports)
+  require is_merge_order(order, imports, 0), every file in 0..imports.size { order.has(file) }
   claim not is_cycle(files, imports)
 
   prove if is_cycle(files, imports) { 0 <= files[0] < imports.size and order.has(files[0]) }
@@ -151,9 +162,12 @@ spec fn follows_imports(order: [Int], imports: [List<Int>]) -> Bool {
   }
 }
 
-// Each file is there once, after those that it imports.
-pub spec fn is_merge_order(order: [Int], imports: [List<Int>]) -> Bool {
-  (every file in 0..imports.size { order.has(file) })
+// The files are just those that `start` leads to. Each is there once, after those that it imports.
+pub spec fn is_merge_order(order: [Int], imports: [List<Int>], start: Int) -> Bool {
+  order.has(start)
     and order.all_distinct(file => file)
     and follows_imports(order, imports)
+    and every file in order {
+      file == start or any importer in order { is_import(importer, file, imports) }
+    }
 }

@@ -98,7 +98,7 @@ fn in_merge_order(files: Files) -> List<Matrix> fails Problem {
   claim fails == has_cycle(files.imports)
   claim if fails Problem(problem) { names_cycle(problem, files) }
 
-  order = import_order.merge_order(files.imports) catch cycle {
+  order = import_order.merge_order(files.imports, 0) catch cycle {
     fail Problem.import_cycle(cycle.files.map(file => files.paths[file]))
   }
 
@@ -143,7 +143,8 @@ spec fn was_read(path: Text, matrix: Matrix, imports: [Int], paths: [Text]) -> B
 
 spec fn are_in_merge_order(matrices: [Matrix], files: Files) -> Bool {
   any order: List<Int> {
-    is_merge_order(order, files.imports)
+    is_merge_order(order, files.imports, 0)
+      and (every file in 0..files.imports.size { order.has(file) })
       and matrices.size == order.size
       and every at, file in order { identical(matrices[at], files.matrices[file]) }
   }
