@@ -6,11 +6,10 @@ import system
 import ./src/expansion
 import ./src/imports
 import ./src/job { Job }
-import ./src/matrix { Matrix }
-import ./src/merging
+import ./src/merging { Merged }
 import ./src/problem { Problem }
 import ./src/project { Project }
-import ./src/rules { are_jobs_of, excludes_unknown_axis, has_each_key_once, is_merged }
+import ./src/rules { are_jobs_of, excludes_unknown_axis, has_each_key_once }
 
 // Lists the jobs of the matrix in `top_file`, whose name is relative to `project_folder`. No file
 // outside that folder is read. Combinations come first, with the last axis varying fastest, and
@@ -19,11 +18,12 @@ export fn expand(project_folder: Str, top_file: Str) waits -> List<Job> fails Pr
   // Contents come only through the grant. The other function only looks up names in the folder.
   claim never uses files except [grants.Readable.read, file_details.resolve_inside_text]
 
-  // The jobs are those of the files that were loaded, merged into one matrix.
+  // The jobs are those of the files that were loaded, merged into a matrix for each variant.
   claim if succeeds {
-    any imports.load(_, name) returned parts {
-      name == top_file
-        and any matrix: Matrix { is_merged(matrix, parts) and are_jobs_of(result, matrix) }
+    any imports.load(_, name) returned layout {
+      name == top_file and any merged: Merged {
+        identical(merged.layout, layout) and are_jobs_of(result, merged)
+      }
     }
   }
 
@@ -33,13 +33,13 @@ export fn expand(project_folder: Str, top_file: Str) waits -> List<Job> fails Pr
 
   // A good matrix is never refused.
   claim if fails {
-    imports.load failed _ or any imports.load(_, name) returned parts {
-      name == top_file and excludes_unknown_axis(parts)
+    imports.load failed _ or any imports.load(_, name) returned layout {
+      name == top_file and excludes_unknown_axis(layout)
     }
   }
 
-  claim every imports.load(_, _) returned parts {
-    if excludes_unknown_axis(parts) { fails }
+  claim every imports.load(_, _) returned layout {
+    if excludes_unknown_axis(layout) { fails }
   }
 
   // A refusal from loading, such as a cycle, reaches the caller as it is.

@@ -1,60 +1,49 @@
-// Turns a matrix into its jobs, by applying the includes to what the exclusions left.
+// Turns the variants into their jobs, by applying the includes to what the exclusions left.
 
 import ./combinations { Combination }
 import ./job { Job, Setting }
-import ./matrix { Entry, Matrix }
+import ./matrix { Entry }
+import ./merging { Merged }
 import ./rules {
-  are_extras, ends_with_own_jobs, fits_nothing, fitting, has_each_combination, has_each_key_once,
-  has_each_unfitted_include, has_key, has_no_other_jobs, has_no_repeats, is_from_last,
-  is_job_of_combination, is_job_of_entry, is_wanted, loses_no_include, repeats_no_combination,
-  would_overwrite,
+  are_extras, ends_with_own_jobs, has_each_combination, has_each_key_once,
+  has_each_unfitted_include, has_no_other_jobs, loses_no_include, repeats_no_combination, has_key,
+  is_from_last, is_job_of_combination, is_job_of_entry, would_overwrite,
 }
 
-// Returns a job for each combination, and then one for each include that fits none of them.
-pub fn jobs_of(matrix: Matrix) -> List<Job> {
-  claim has_each_combination(result, matrix)
-  claim has_each_unfitted_include(result, matrix)
-  claim has_no_other_jobs(result, matrix)
-  claim ends_with_own_jobs(result, matrix)
-  claim loses_no_include(result, matrix)
-  claim if has_no_repeats(matrix.axes) { repeats_no_combination(result, matrix) }
-  claim if has_no_repeats(matrix.axes) {
-    every job in result { has_each_key_once(job.settings) }
+// Returns a job for each combination, variant by variant, and then one for each include that fits
+// none of them.
+pub fn jobs_of(merged: Merged) -> List<Job> {
+  claim has_each_combination(result, merged)
+  claim has_each_unfitted_include(result, merged)
+  claim has_no_other_jobs(result, merged)
+  claim ends_with_own_jobs(result, merged)
+  claim loses_no_include(result, merged)
+  claim repeats_no_combination(result, merged)
+  claim every job in result { has_each_key_once(job.settings) }
+
+  layout = merged.layout
+  remaining = List.filled_by(layout.variants.size, variant => {
+    exclusions = layout.files_of(variant).flat_map(file => layout.matrices[file].exclusions)
+    combinations.remaining(merged.axes[variant], exclusions)
+  })
+
+  var jobs = List<Job>()
+  for variant, each in layout.variants {
+    includes = layout.files_of(variant).flat_map(file => layout.matrices[file].includes)
+    jobs.append(remaining[variant].map(combination => extended(combination, includes, each.file)))
   }
 
-  remaining = combinations.remaining(matrix.axes, matrix.exclusions)
-  unfitted = matrix.includes.filter(entry => not remaining.any(each => fits(entry, each)))
-  prove every entry in unfitted { matrix.includes.has(entry) and fits_nothing(entry, matrix) }
-  prove every entry in matrix.includes {
-    fits_nothing(entry, matrix) == not remaining.any(each => fits(entry, each))
-  }
-
-  prove identical(unfitted, matrix.includes.filter(entry => fits_nothing(entry, matrix)))
-  var jobs = remaining.map(combination => extended(combination, matrix.includes))
-  prove every i in 0..jobs.size {
-    is_wanted(remaining[i], matrix.axes, matrix.exclusions)
-      and is_job_of_combination(jobs[i], remaining[i], matrix.includes)
-  }
-
+  unfitted = layout.all_files().flat_map(file => unfitted_includes(merged, remaining, file))
   jobs.append(unfitted.map(entry => standalone(entry)))
-  prove every i in 0..jobs.size {
-    if i < remaining.size {
-      is_job_of_combination(jobs[i], remaining[i], matrix.includes)
-    } else {
-      is_job_of_entry(jobs[i], unfitted[i - remaining.size])
-    }
-  }
-
-  prove every entry in matrix.includes {
-    any job in jobs { job.includes.has(entry.place) }
-  } by {
-    if remaining.find_where(each => not would_overwrite(entry, each)) is some(i) {
-      prove fitting(matrix.includes, remaining[i]).has(entry)
-      prove jobs[i].includes.has(entry.place)
-    }
-  }
-
   jobs
+}
+
+// Returns the file's includes that become jobs of their own.
+fn unfitted_includes(merged: Merged, remaining: [List<Combination>], file: Int) -> List<Entry> {
+  variants = merged.layout.variants_with(file)
+  merged.layout.matrices[file].includes.filter(entry => {
+    not variants.any(variant => remaining[variant].any(each => fits(entry, each)))
+  })
 }
 
 // An include fits a combination unless it would change one of its axis values.
@@ -64,12 +53,13 @@ fn fits(entry: Entry, combination: [Setting]) -> Bool {
   combination.all(setting => (entry.values.get(setting.key) else setting.value) == setting.value)
 }
 
-fn extended(combination: [Setting], includes: [Entry]) -> Job {
-  claim is_job_of_combination(result, combination, includes)
+fn extended(combination: [Setting], includes: [Entry], variant: Text?) -> Job {
+  claim is_job_of_combination(result, combination, includes) and result.variant == variant
 
   applied = includes.filter(entry => fits(entry, combination))
   Job {
     kind: :combination,
+    variant,
     settings: combination + extras_from(applied, combination),
     includes: applied.map(entry => entry.place),
   }

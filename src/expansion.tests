@@ -1,8 +1,10 @@
-import ./helpers { axis, entries, line_of }
-import ./matrix { Place }
+import ./helpers { axis, entries, line_of, with_variants, without_variants }
+import ./matrix { Matrix, Place }
+
+fn jobs_in(matrix: Matrix) -> List<Job> { jobs_of(merging.merge(without_variants([matrix]))) }
 
 fn two_by_two(exclusions: [Str], includes: [Str]) -> List<Job> {
-  jobs_of(Matrix {
+  jobs_in(Matrix {
     axes: [axis("os", "linux mac"), axis("cc", "gcc clang")],
     exclusions: entries(exclusions),
     includes: entries(includes),
@@ -53,8 +55,39 @@ test "an include that fits nothing isn't extended by another, or merged with its
 }
 
 test "with no combinations, each include is a job" {
-  expect lines(jobs_of(Matrix { includes: entries(["task=lint", "task=docs"]) }))
+  expect lines(jobs_in(Matrix { includes: entries(["task=lint", "task=docs"]) }))
     == ["task=lint", "task=docs"]
   expect lines(two_by_two(["os=linux", "os=mac"], ["cache=on"])) == ["cache=on"]
-  expect jobs_of(Matrix {}).is_empty()
+  expect jobs_in(Matrix {}).is_empty()
+}
+
+// Each job's line, after its variant's name or a dash.
+fn variant_lines(matrices: [Matrix], own: [List<Int>]) -> List<Text> {
+  jobs = jobs_of(merging.merge(with_variants(matrices, own)))
+  jobs.map(job => "{job.variant else "-"}: {line_of(job.settings)}")
+}
+
+test "each variant has its own combinations, and its entries touch no other's" {
+  matrices = [
+    Matrix { axes: [axis("build", "debug release")], includes: entries(["timeout=30"]) },
+    Matrix { exclusions: entries(["build=debug"]), includes: entries(["timeout=60"]) },
+    Matrix {},
+  ]
+  expect variant_lines(matrices, [[1], [2]]) == [
+    "v0: build=release timeout=60",
+    "v1: build=debug timeout=30",
+    "v1: build=release timeout=30",
+  ]
+}
+
+test "an include is one job of its own, and only if it fits in none of its variants" {
+  matrices = [
+    Matrix { includes: entries(["os=mac arm=yes", "os=bsd"]) },
+    Matrix { axes: [axis("os", "mac")], includes: entries(["os=linux"]) },
+    Matrix { axes: [axis("os", "linux")], includes: entries(["os=mac"]) },
+    Matrix { includes: entries(["os=plan9"]) },
+  ]
+  expect variant_lines(matrices, [[3, 2], [1, 3]]) == [
+    "v0: os=linux", "v1: os=mac arm=yes", "-: os=bsd", "-: os=plan9", "-: os=mac", "-: os=linux",
+  ]
 }

@@ -1,7 +1,8 @@
 // Short ways for tests to write matrices and settings.
 
 import ./job { Setting }
-import ./matrix { Axis, AxisValue, Entry, Place }
+import ./layout { Layout, Variant }
+import ./matrix { Axis, AxisValue, Entry, Matrix, Place }
 
 // Reads "linux windows" as two values that ci.json lists.
 pub fn axis(name: Str, values: Str) -> Axis {
@@ -24,4 +25,17 @@ pub fn entries(lines: [Str]) -> List<Entry> {
 // Writes settings in the form that `entries` reads.
 pub fn line_of(settings: [Setting]) -> Text {
   settings.map(setting => "{setting.key}={setting.value}").join(" ")
+}
+
+// A project that lists no variants, with its files in merge order.
+pub fn without_variants(matrices: [Matrix]) -> Layout {
+  Layout.new(matrices, List.filled_by(matrices.size, file => file), [
+    Variant { file: none, own: [] },
+  ])
+}
+
+// File 0 is shared. Each list is a variant's own files, and the variants are named v0, v1 and so
+// on.
+pub fn with_variants(matrices: [Matrix], own: [List<Int>]) -> Layout {
+  Layout.new(matrices, [0], List.filled_by(own.size, at => Variant { file: "v{at}", own: own[at] }))
 }

@@ -2,6 +2,7 @@
 
 import ./fragment
 import ./import_order { are_all_reached, are_in_range, has_cycle, is_cycle, is_merge_order }
+import ./layout { Layout, Variant }
 import ./matrix { Matrix }
 import ./problem { Problem, Reference }
 import ./project { Project }
@@ -12,7 +13,7 @@ data Files { paths: List<Text>, matrices: List<Matrix>, imports: List<List<Int>>
 
 // Returns the matrix of each file that `top_file` leads to. Each is there once, after those of the
 // files that it imports, so an importer's includes override its fragments'.
-pub fn load(project: Project, top_file: Str) -> List<Matrix> fails Problem {
+pub fn load(project: Project, top_file: Str) -> Layout fails Problem {
   claim if succeeds {
     any read_all(_, name) returned files { name == top_file and are_in_merge_order(result, files) }
   }
@@ -92,7 +93,7 @@ fn number_imports(
   numbers
 }
 
-fn in_merge_order(files: Files) -> List<Matrix> fails Problem {
+fn in_merge_order(files: Files) -> Layout fails Problem {
   proved require are_numbered(files)
   claim if succeeds { are_in_merge_order(result, files) }
   claim fails == has_cycle(files.imports)
@@ -102,7 +103,7 @@ fn in_merge_order(files: Files) -> List<Matrix> fails Problem {
     fail Problem.import_cycle(cycle.files.map(file => files.paths[file]))
   }
 
-  order.map(file => files.matrices[file])
+  Layout.new(files.matrices, order, [Variant { file: none, own: [] }])
 }
 
 // No path has two numbers, and imports lead from the top-level file to each of the others.
@@ -141,13 +142,10 @@ spec fn was_read(path: Text, matrix: Matrix, imports: [Int], paths: [Text]) -> B
   }
 }
 
-spec fn are_in_merge_order(matrices: [Matrix], files: Files) -> Bool {
-  any order: List<Int> {
-    is_merge_order(order, files.imports, 0)
-      and (every file in 0..files.imports.size { order.has(file) })
-      and matrices.size == order.size
-      and every at, file in order { identical(matrices[at], files.matrices[file]) }
-  }
+spec fn are_in_merge_order(layout: Layout, files: Files) -> Bool {
+  identical(layout.matrices, files.matrices)
+    and is_merge_order(layout.shared_files, files.imports, 0)
+    and every file in 0..files.imports.size { layout.shared_files.has(file) }
 }
 
 spec fn names_cycle(problem: Problem, files: Files) -> Bool {

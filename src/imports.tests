@@ -14,7 +14,8 @@ fn write(file: Str, imports: [Text]) {
 }
 
 fn order_from(top_file: Str) -> List<Text> {
-  load(Project.new("repo"), top_file).map(matrix => matrix.includes[0].place.file)
+  layout = load(Project.new("repo"), top_file)
+  layout.shared_files.map(file => layout.matrices[file].includes[0].place.file)
 }
 
 test "imports come before their importer, in the order that it lists them" {

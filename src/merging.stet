@@ -1,38 +1,50 @@
-// Merges the matrices of several files into one.
+// Merges the files of each variant into its matrix.
 
-import ./matrix { Axis, AxisValue, Matrix }
+import ./layout { Layout, applies_to }
+import ./matrix { Axis, AxisValue }
 import ./problem { Problem }
 import ./rules {
-  credits_the_first, excludes_unknown_axis, has_just_the_names, has_just_the_values, has_no_repeats,
-  is_from_first, is_merged, names_unknown_axis,
+  are_merged, credits_the_first, excludes_unknown_axis, has_just_the_names, has_just_the_values,
+  has_no_repeats, is_axis_for, is_from_first, names_unknown_axis,
 }
 
-// Entries keep the order of `parts`, and apply to the whole matrix, whichever part they're from.
-pub fn merge(parts: [Matrix]) -> Matrix fails Problem {
-  claim if succeeds { is_merged(result, parts) }
+// The files, and the axes of each variant. Entries stay in their files, since a shared one would
+// otherwise be held once for each variant.
+pub type Merged { pub readonly layout: Layout, pub readonly axes: List<List<Axis>> }
+  claim are_merged(@axes, @layout)
+
+pub fn merge(take layout: Layout) -> Merged fails Problem {
+  claim if succeeds { identical(result.layout, old layout) }
 
   // There's one reason to refuse, and the refusal names an exclusion that really has the fault.
-  claim fails == excludes_unknown_axis(parts)
+  claim fails == excludes_unknown_axis(old layout)
   claim if fails Problem(problem) {
-    problem is :unknown_axis(place, key)
-      and any exclusion in parts.flat_map(part => part.exclusions) {
-        exclusion.place == place and names_unknown_axis(exclusion, key, parts)
-      }
+    problem is :unknown_axis(place, key) and names_unknown_axis(old layout, place, key)
   }
 
-  axes = merge_axes(parts.flat_map(part => part.axes))
-  exclusions = parts.flat_map(part => part.exclusions)
+  axes = List.filled_by(layout.variants.size, variant => {
+    merge_axes(layout.files_of(variant).flat_map(file => layout.matrices[file].axes))
+  })
+
+  merged = Merged { layout, axes }
 
   // A misspelled axis would otherwise run the jobs that the exclusion was meant to stop.
-  for exclusion in exclusions {
-    for key, _ in exclusion.values {
-      if not axes.any(axis => axis.name == key) {
-        fail Problem.unknown_axis(exclusion: exclusion.place, key: key)
+  for file in merged.layout.all_files() {
+    variants = merged.layout.variants_with(file)
+    for exclusion in merged.layout.matrices[file].exclusions {
+      for key, _ in exclusion.values {
+        if not variants.any(variant => merged.has_axis(variant, key)) {
+          fail Problem.unknown_axis(exclusion: exclusion.place, key: key)
+        }
       }
     }
   }
 
-  Matrix { axes, exclusions, includes: parts.flat_map(part => part.includes) }
+  merged
+}
+
+pub fn Merged.has_axis(self, variant: Int, key: Str) -> Bool {
+  @axes[variant].any(axis => axis.name == key)
 }
 
 // Joins the axes that share a name. A value that's listed again keeps its first place and file.

@@ -1,7 +1,9 @@
 // The terms that claims use to state the spec's rules. None of this is built into the library.
 
 import ./job { Job, Setting }
-import ./matrix { Axis, AxisValue, Entry, Matrix }
+import ./layout { Layout, applies_to }
+import ./matrix { Axis, AxisValue, Entry, Place }
+import ./merging { Merged }
 
 // The setting has one of the axis's values, and names the file that lists it.
 pub spec fn is_from_axis(setting: Setting, axis: Axis) -> Bool {
@@ -96,83 +98,144 @@ pub spec fn is_job_of_combination(job: Job, combination: [Setting], includes: [E
 // The job is all of the entry, and nothing else.
 pub spec fn is_job_of_entry(job: Job, entry: Entry) -> Bool {
   job.kind is :standalone
+    and job.variant is none
     and job.includes == [entry.place]
     and has_each_key_once(job.settings)
     and (every setting in job.settings { is_from_entry(setting, entry) })
     and every key, _ in entry.values { has_key(job.settings, key) }
 }
 
-// The entry would overwrite a value of each combination that has to run.
-pub spec fn fits_nothing(entry: Entry, matrix: Matrix) -> Bool {
-  every wanted: List<Setting> {
-    if is_wanted(wanted, matrix.axes, matrix.exclusions) { would_overwrite(entry, wanted) }
+// The files of a variant's matrix: the shared ones, and then its own.
+pub spec fn files_in(layout: Layout, variant: Int) -> [Int] {
+  layout.shared_files + layout.variants[variant].own
+}
+
+pub spec fn files_in_any(layout: Layout) -> [Int] { layout.shared_files + layout.own_files }
+
+pub spec fn axes_in(layout: Layout, variant: Int) -> [Axis] {
+  files_in(layout, variant).flat_map(file => layout.matrices[file].axes)
+}
+
+pub spec fn exclusions_in(layout: Layout, variant: Int) -> [Entry] {
+  files_in(layout, variant).flat_map(file => layout.matrices[file].exclusions)
+}
+
+pub spec fn includes_in(layout: Layout, variant: Int) -> [Entry] {
+  files_in(layout, variant).flat_map(file => layout.matrices[file].includes)
+}
+
+pub spec fn is_axis_in(layout: Layout, variant: Int, key: Str) -> Bool {
+  axes_in(layout, variant).any(axis => axis.name == key)
+}
+
+// For the file's entries, the key is an axis.
+pub spec fn is_axis_for(layout: Layout, file: Int, key: Str) -> Bool {
+  any variant in 0..layout.variants.size {
+    applies_to(layout, file, variant) and is_axis_in(layout, variant, key)
   }
 }
 
-// Each combination that isn't excluded is a job.
-pub spec fn has_each_combination(jobs: [Job], matrix: Matrix) -> Bool {
-  every wanted: List<Setting> {
-    if is_wanted(wanted, matrix.axes, matrix.exclusions) {
-      any job in jobs { is_job_of_combination(job, wanted, matrix.includes) }
+// The settings are a combination that has to run in this variant.
+pub spec fn is_wanted_in(merged: Merged, variant: Int, settings: [Setting]) -> Bool {
+  is_wanted(settings, merged.axes[variant], exclusions_in(merged.layout, variant))
+}
+
+// The job is this combination of the variant, and says so.
+pub spec fn is_job_in(merged: Merged, variant: Int, wanted: [Setting], job: Job) -> Bool {
+  job.variant == merged.layout.variants[variant].file
+    and is_job_of_combination(job, wanted, includes_in(merged.layout, variant))
+}
+
+// The file's entry fits no combination that has to run, in any variant that it applies to.
+pub spec fn fits_nothing(merged: Merged, file: Int, entry: Entry) -> Bool {
+  every variant in 0..merged.axes.size {
+    if applies_to(merged.layout, file, variant) {
+      every wanted: List<Setting> {
+        if is_wanted_in(merged, variant, wanted) { would_overwrite(entry, wanted) }
+      }
+    }
+  }
+}
+
+// The includes that are jobs of their own, in order.
+pub spec fn unfitted_in(merged: Merged) -> [Entry] {
+  files_in_any(merged.layout).flat_map(file => unfitted_of(merged, file))
+}
+
+pub spec fn unfitted_of(merged: Merged, file: Int) -> [Entry] {
+  merged.layout.matrices[file].includes.filter(entry => fits_nothing(merged, file, entry))
+}
+
+// Each combination of each variant is a job, unless it's excluded.
+pub spec fn has_each_combination(jobs: [Job], merged: Merged) -> Bool {
+  every variant in 0..merged.axes.size {
+    every wanted: List<Setting> {
+      if is_wanted_in(merged, variant, wanted) {
+        any job in jobs { is_job_in(merged, variant, wanted, job) }
+      }
     }
   }
 }
 
 // Each include that fits no combination is a job.
-pub spec fn has_each_unfitted_include(jobs: [Job], matrix: Matrix) -> Bool {
-  every entry in matrix.includes {
-    if fits_nothing(entry, matrix) {
-      any job in jobs { is_job_of_entry(job, entry) }
-    }
+pub spec fn has_each_unfitted_include(jobs: [Job], merged: Merged) -> Bool {
+  every entry in unfitted_in(merged) {
+    any job in jobs { is_job_of_entry(job, entry) }
   }
 }
 
 // Each job is one of those two kinds.
-pub spec fn has_no_other_jobs(jobs: [Job], matrix: Matrix) -> Bool {
+pub spec fn has_no_other_jobs(jobs: [Job], merged: Merged) -> Bool {
   every job in jobs {
-    (any wanted: List<Setting> {
-      is_wanted(wanted, matrix.axes, matrix.exclusions)
-        and is_job_of_combination(job, wanted, matrix.includes)
-    })
-      or any entry in matrix.includes {
-        fits_nothing(entry, matrix) and is_job_of_entry(job, entry)
+    (any variant in 0..merged.axes.size {
+      any wanted: List<Setting> {
+        is_wanted_in(merged, variant, wanted) and is_job_in(merged, variant, wanted, job)
       }
+    }) or any entry in unfitted_in(merged) { is_job_of_entry(job, entry) }
   }
 }
 
-// No combination runs twice.
-pub spec fn repeats_no_combination(jobs: [Job], matrix: Matrix) -> Bool {
-  every i in 0..jobs.size {
-    every j in 0..i {
-      if jobs[i].kind is :combination and jobs[j].kind is :combination {
-        differ(
-          jobs[i].settings.first_items(matrix.axes.size),
-          jobs[j].settings.first_items(matrix.axes.size),
-        )
+// No combination runs twice in one variant.
+pub spec fn repeats_no_combination(jobs: [Job], merged: Merged) -> Bool {
+  every variant, each in merged.layout.variants {
+    every i in 0..jobs.size {
+      every j in 0..i {
+        if is_in_variant(jobs[i], each.file) and is_in_variant(jobs[j], each.file) {
+          differ(
+            jobs[i].settings.first_items(merged.axes[variant].size),
+            jobs[j].settings.first_items(merged.axes[variant].size),
+          )
+        }
       }
     }
   }
 }
 
+pub spec fn is_in_variant(job: Job, file: Text?) -> Bool {
+  job.kind is :combination and job.variant == file
+}
+
 // Whatever "fits" means, no include is silently dropped.
-pub spec fn loses_no_include(jobs: [Job], matrix: Matrix) -> Bool {
-  every entry in matrix.includes {
-    any job in jobs { job.includes.has(entry.place) }
+pub spec fn loses_no_include(jobs: [Job], merged: Merged) -> Bool {
+  every file in files_in_any(merged.layout) {
+    every entry in merged.layout.matrices[file].includes {
+      any job in jobs { job.includes.has(entry.place) }
+    }
   }
 }
 
-pub spec fn are_jobs_of(jobs: [Job], matrix: Matrix) -> Bool {
-  has_each_combination(jobs, matrix)
-    and has_each_unfitted_include(jobs, matrix)
-    and has_no_other_jobs(jobs, matrix)
-    and ends_with_own_jobs(jobs, matrix)
-    and loses_no_include(jobs, matrix)
-    and repeats_no_combination(jobs, matrix)
+pub spec fn are_jobs_of(jobs: [Job], merged: Merged) -> Bool {
+  has_each_combination(jobs, merged)
+    and has_each_unfitted_include(jobs, merged)
+    and has_no_other_jobs(jobs, merged)
+    and ends_with_own_jobs(jobs, merged)
+    and loses_no_include(jobs, merged)
+    and repeats_no_combination(jobs, merged)
 }
 
 // The combinations are followed by one job for each include that fits nothing, in their order.
-pub spec fn ends_with_own_jobs(jobs: [Job], matrix: Matrix) -> Bool {
-  unfitted = matrix.includes.filter(entry => fits_nothing(entry, matrix))
+pub spec fn ends_with_own_jobs(jobs: [Job], merged: Merged) -> Bool {
+  unfitted = unfitted_in(merged)
   first = jobs.size - unfitted.size
   first >= 0 and every i in 0..jobs.size {
     if i < first {
@@ -235,25 +298,31 @@ pub spec fn credits_the_first(merged: [Axis], listed: [Axis]) -> Bool {
   }
 }
 
-// The matrix has all that the parts say, and nothing else.
-pub spec fn is_merged(matrix: Matrix, parts: [Matrix]) -> Bool {
-  listed = parts.flat_map(part => part.axes)
-  has_no_repeats(matrix.axes)
-    and has_just_the_names(matrix.axes, listed)
-    and has_just_the_values(matrix.axes, listed)
-    and credits_the_first(matrix.axes, listed)
-    and matrix.exclusions == parts.flat_map(part => part.exclusions)
-    and matrix.includes == parts.flat_map(part => part.includes)
+// Each variant's axes have all that its files list, and nothing else.
+pub spec fn are_merged(axes: [List<Axis>], layout: Layout) -> Bool {
+  axes.size == layout.variants.size and every variant in 0..axes.size {
+    listed = axes_in(layout, variant)
+    has_no_repeats(axes[variant])
+      and has_just_the_names(axes[variant], listed)
+      and has_just_the_values(axes[variant], listed)
+      and credits_the_first(axes[variant], listed)
+  }
 }
 
-// The exclusion has this key, which isn't an axis in any of the parts.
-pub spec fn names_unknown_axis(exclusion: Entry, key: Str, parts: [Matrix]) -> Bool {
-  exclusion.values.has(key) and not parts.flat_map(part => part.axes).any(axis => axis.name == key)
+// The exclusion at `place` has this key, which is an axis in none of its variants.
+pub spec fn names_unknown_axis(layout: Layout, place: Place, key: Str) -> Bool {
+  any file in files_in_any(layout) {
+    any exclusion in layout.matrices[file].exclusions {
+      exclusion.place == place and exclusion.values.has(key) and not is_axis_for(layout, file, key)
+    }
+  }
 }
 
-pub spec fn excludes_unknown_axis(parts: [Matrix]) -> Bool {
-  any exclusion in parts.flat_map(part => part.exclusions) {
-    any key, _ in exclusion.values { names_unknown_axis(exclusion, key, parts) }
+pub spec fn excludes_unknown_axis(layout: Layout) -> Bool {
+  any file in files_in_any(layout) {
+    any exclusion in layout.matrices[file].exclusions {
+      any key, _ in exclusion.values { not is_axis_for(layout, file, key) }
+    }
   }
 }
 
