@@ -27,22 +27,50 @@ pub fn jobs_of(merged: Merged) -> List<Job> {
     combinations.remaining(merged.axes[variant], exclusions)
   })
 
+  axis_keys = List.filled_by(layout.matrices.size, file => axis_keys_of(merged, file))
   var jobs = List<Job>()
   for variant, each in layout.variants {
-    includes = layout.files_of(variant).flat_map(file => layout.matrices[file].includes)
+    includes = layout.files_of(variant).flat_map(file => {
+      layout.matrices[file].includes.filter(entry => {
+        has_axes_for(merged, variant, entry, axis_keys[file])
+      })
+    })
+
     jobs.append(remaining[variant].map(combination => extended(combination, includes, each.file)))
   }
 
-  unfitted = layout.all_files().flat_map(file => unfitted_includes(merged, remaining, file))
+  unfitted =
+    layout.all_files().flat_map(file => unfitted_includes(merged, remaining, file, axis_keys[file]))
   jobs.append(unfitted.map(entry => standalone(entry)))
   jobs
 }
 
+// Returns the keys of the file's includes that are an axis in any variant that they apply to.
+fn axis_keys_of(merged: Merged, file: Int) -> Set<Text> {
+  variants = merged.layout.variants_with(file)
+  keys = Set.of(merged.layout.matrices[file].includes.flat_map(entry => entry.values.keys()))
+  keys.filter(key => variants.any(variant => merged.has_axis(variant, key)))
+}
+
+// An include fits nothing in a variant that lacks one of its axes. Otherwise `toolset: v143` would
+// be added as an extra key to the jobs of every system that has no toolsets.
+fn has_axes_for(merged: Merged, variant: Int, entry: Entry, axis_keys: Set<Text>) -> Bool {
+  entry.values.all((key, _) => not axis_keys.has(key) or merged.has_axis(variant, key))
+}
+
 // Returns the file's includes that become jobs of their own.
-fn unfitted_includes(merged: Merged, remaining: [List<Combination>], file: Int) -> List<Entry> {
+fn unfitted_includes(
+  merged: Merged,
+  remaining: [List<Combination>],
+  file: Int,
+  axis_keys: Set<Text>,
+) -> List<Entry> {
   variants = merged.layout.variants_with(file)
   merged.layout.matrices[file].includes.filter(entry => {
-    not variants.any(variant => remaining[variant].any(each => fits(entry, each)))
+    not variants.any(variant => {
+      has_axes_for(merged, variant, entry, axis_keys)
+        and remaining[variant].any(each => fits(entry, each))
+    })
   })
 }
 

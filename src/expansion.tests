@@ -91,3 +91,25 @@ test "an include is one job of its own, and only if it fits in none of its varia
     "v0: os=linux", "v1: os=mac arm=yes", "-: os=bsd", "-: os=plan9", "-: os=mac", "-: os=linux",
   ]
 }
+
+test "an entry removes nothing and fits nothing in a variant that lacks one of its axes" {
+  matrices = [
+    Matrix {
+      exclusions: entries(["toolset=v142", "cc=gcc toolset=v143"]),
+      includes: entries(["toolset=v143 sdk=11", "cc=gcc toolset=v143"]),
+    },
+    Matrix { axes: [axis("cc", "gcc")] },
+    Matrix { axes: [axis("toolset", "v142 v143")] },
+  ]
+  expect variant_lines(matrices, [[1], [2]])
+    == ["v0: cc=gcc", "v1: toolset=v143 sdk=11", "-: cc=gcc toolset=v143"]
+}
+
+test "an axis of a variant that an include doesn't apply to is only an extra key to it" {
+  matrices = [
+    Matrix {},
+    Matrix { axes: [axis("cc", "gcc")], includes: entries(["toolset=gnu"]) },
+    Matrix { axes: [axis("toolset", "v143")] },
+  ]
+  expect variant_lines(matrices, [[1], [2]]) == ["v0: cc=gcc toolset=gnu", "v1: toolset=v143"]
+}

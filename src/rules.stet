@@ -120,10 +120,6 @@ pub spec fn exclusions_in(layout: Layout, variant: Int) -> [Entry] {
   files_in(layout, variant).flat_map(file => layout.matrices[file].exclusions)
 }
 
-pub spec fn includes_in(layout: Layout, variant: Int) -> [Entry] {
-  files_in(layout, variant).flat_map(file => layout.matrices[file].includes)
-}
-
 pub spec fn is_axis_in(layout: Layout, variant: Int, key: Str) -> Bool {
   axes_in(layout, variant).any(axis => axis.name == key)
 }
@@ -133,6 +129,22 @@ pub spec fn is_axis_for(layout: Layout, file: Int, key: Str) -> Bool {
   any variant in 0..layout.variants.size {
     applies_to(layout, file, variant) and is_axis_in(layout, variant, key)
   }
+}
+
+// The file's entry names an axis that this variant doesn't have.
+pub spec fn lacks_axis(layout: Layout, variant: Int, file: Int, entry: Entry) -> Bool {
+  any key, _ in entry.values {
+    is_axis_for(layout, file, key) and not is_axis_in(layout, variant, key)
+  }
+}
+
+// The includes that can fit the variant's combinations, in merge order.
+pub spec fn includes_in(layout: Layout, variant: Int) -> [Entry] {
+  files_in(layout, variant).flat_map(file => includes_from(layout, variant, file))
+}
+
+pub spec fn includes_from(layout: Layout, variant: Int, file: Int) -> [Entry] {
+  layout.matrices[file].includes.filter(entry => not lacks_axis(layout, variant, file, entry))
 }
 
 // The settings are a combination that has to run in this variant.
@@ -149,7 +161,8 @@ pub spec fn is_job_in(merged: Merged, variant: Int, wanted: [Setting], job: Job)
 // The file's entry fits no combination that has to run, in any variant that it applies to.
 pub spec fn fits_nothing(merged: Merged, file: Int, entry: Entry) -> Bool {
   every variant in 0..merged.axes.size {
-    if applies_to(merged.layout, file, variant) {
+    if applies_to(merged.layout, file, variant)
+        and not lacks_axis(merged.layout, variant, file, entry) {
       every wanted: List<Setting> {
         if is_wanted_in(merged, variant, wanted) { would_overwrite(entry, wanted) }
       }
