@@ -66,6 +66,12 @@ fn unfitted_includes(
   axis_keys: Set<Text>,
 ) -> List<Entry> {
   variants = merged.layout.variants_with(file)
+
+  // Excluding a whole system would otherwise leave its settings to run as jobs.
+  are_all_off =
+    variants.all(variant => not merged.axes[variant].is_empty() and remaining[variant].is_empty())
+  if are_all_off and merged.layout.is_own(file) { return [] }
+
   merged.layout.matrices[file].includes.filter(entry => {
     not variants.any(variant => {
       has_axes_for(merged, variant, entry, axis_keys)

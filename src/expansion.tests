@@ -113,3 +113,17 @@ test "an axis of a variant that an include doesn't apply to is only an extra key
   ]
   expect variant_lines(matrices, [[1], [2]]) == ["v0: cc=gcc toolset=gnu", "v1: toolset=v143"]
 }
+
+test "an own include makes no job once all of its variants are switched off, but a shared one does" {
+  matrices = [
+    Matrix { exclusions: entries(["os=windows"]), includes: entries(["task=lint"]) },
+    Matrix { axes: [axis("os", "windows")], includes: entries(["shell=pwsh", "os=dos"]) },
+    Matrix { axes: [axis("os", "linux")] },
+    Matrix { includes: entries(["os=bsd"]) },
+  ]
+  expect variant_lines(matrices, [[3, 1]]) == ["-: task=lint"]
+  expect variant_lines(matrices, [[3, 1], [3, 2]]) == ["v1: os=linux task=lint", "-: os=bsd"]
+
+  // A variant with no axes has no combinations either, but it isn't switched off.
+  expect variant_lines(matrices, [[3, 1], [3]]) == ["-: task=lint", "-: os=bsd"]
+}

@@ -170,12 +170,26 @@ pub spec fn fits_nothing(merged: Merged, file: Int, entry: Entry) -> Bool {
   }
 }
 
+// The variant has axes, but all of its combinations are excluded.
+pub spec fn is_switched_off(merged: Merged, variant: Int) -> Bool {
+  merged.axes[variant].size > 0
+    and every settings: List<Setting> { not is_wanted_in(merged, variant, settings) }
+}
+
+// It's an own file, and every variant that has it is switched off.
+pub spec fn is_idle(merged: Merged, file: Int) -> Bool {
+  merged.layout.own_files.has(file) and every variant in 0..merged.axes.size {
+    if applies_to(merged.layout, file, variant) { is_switched_off(merged, variant) }
+  }
+}
+
 // The includes that are jobs of their own, in order.
 pub spec fn unfitted_in(merged: Merged) -> [Entry] {
   files_in_any(merged.layout).flat_map(file => unfitted_of(merged, file))
 }
 
 pub spec fn unfitted_of(merged: Merged, file: Int) -> [Entry] {
+  if is_idle(merged, file) { return [] }
   merged.layout.matrices[file].includes.filter(entry => fits_nothing(merged, file, entry))
 }
 
@@ -228,10 +242,10 @@ pub spec fn is_in_variant(job: Job, file: Text?) -> Bool {
   job.kind is :combination and job.variant == file
 }
 
-// Whatever "fits" means, no include is silently dropped.
+// Whatever "fits" means, no include is silently dropped, unless its file is idle.
 pub spec fn loses_no_include(jobs: [Job], merged: Merged) -> Bool {
   every file in files_in_any(merged.layout) {
-    every entry in merged.layout.matrices[file].includes {
+    is_idle(merged, file) or every entry in merged.layout.matrices[file].includes {
       any job in jobs { job.includes.has(entry.place) }
     }
   }
