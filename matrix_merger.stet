@@ -10,6 +10,7 @@ import ./src/merging { Merged }
 import ./src/problem { Problem }
 import ./src/project { Project }
 import ./src/rules { are_jobs_of, excludes_unknown_axis, has_each_key_once }
+import ./src/variants { is_layout_of, names_bad_variant }
 
 // Lists the jobs of the matrix in `top_file`, whose name is relative to `project_folder`. No file
 // outside that folder is read. Combinations come first, with the last axis varying fastest, and
@@ -20,9 +21,9 @@ export fn expand(project_folder: Str, top_file: Str) waits -> List<Job> fails Pr
 
   // The jobs are those of the files that were loaded, merged into a matrix for each variant.
   claim if succeeds {
-    any imports.load(_, name) returned layout {
+    any imports.load(_, name) returned files {
       name == top_file and any merged: Merged {
-        identical(merged.layout, layout) and are_jobs_of(result, merged)
+        is_layout_of(merged.layout, files) and are_jobs_of(result, merged)
       }
     }
   }
@@ -32,20 +33,24 @@ export fn expand(project_folder: Str, top_file: Str) waits -> List<Job> fails Pr
   }
 
   // A good matrix is never refused.
-  claim if fails {
-    imports.load failed _ or any imports.load(_, name) returned layout {
-      name == top_file and excludes_unknown_axis(layout)
+  claim if fails Problem(problem) {
+    imports.load failed _ or any imports.load(_, name) returned files {
+      name == top_file
+        and (names_bad_variant(problem, files) or any variants.lay_out(_) returned layout {
+          is_layout_of(layout, files) and excludes_unknown_axis(layout)
+        })
     }
   }
 
-  claim every imports.load(_, _) returned layout {
+  claim every variants.lay_out(_) returned layout {
     if excludes_unknown_axis(layout) { fails }
   }
 
-  // A refusal from loading, such as a cycle, reaches the caller as it is.
+  // A refusal from loading, such as a cycle, reaches the caller as it is. So does one of a variant.
   claim if imports.load failed _ { fails Problem(problem) and imports.load failed problem }
+  claim if variants.lay_out failed _ { fails Problem(problem) and variants.lay_out failed problem }
 
   // The folder is the caller's own choice. Names from the files never become a path this way.
   project = Project.new(system.any_path(project_folder))
-  expansion.jobs_of(merging.merge(imports.load(project, top_file)))
+  expansion.jobs_of(merging.merge(variants.lay_out(imports.load(project, top_file))))
 }

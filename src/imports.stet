@@ -1,21 +1,25 @@
 // Follows the imports from a top-level file.
 
 import ./fragment
-import ./import_order { are_all_reached, are_in_range, has_cycle, is_cycle, is_merge_order }
-import ./layout { Layout, Variant }
+import ./import_order { are_all_reached, are_in_range, has_cycle, is_cycle }
 import ./matrix { Matrix }
 import ./problem { Problem, Reference }
 import ./project { Project }
 
 // The files that a top-level file leads to. Each is numbered by its position in these lists, and
 // the top-level file is 0.
-data Files { paths: List<Text>, matrices: List<Matrix>, imports: List<List<Int>> }
+pub data Files {
+  paths: List<Text>,
+  matrices: List<Matrix>,
+  imports: List<List<Int>>,
+  variants: List<List<Int>>,
+}
 
-// Returns the matrix of each file that `top_file` leads to. Each is there once, after those of the
-// files that it imports, so an importer's includes override its fragments'.
-pub fn load(project: Project, top_file: Str) -> Layout fails Problem {
+// Returns the files that `top_file` leads to, unless they have a cycle.
+pub fn load(project: Project, top_file: Str) -> Files fails Problem {
+  claim if succeeds { are_numbered(result) and not has_cycle(result.imports) }
   claim if succeeds {
-    any read_all(_, name) returned files { name == top_file and are_in_merge_order(result, files) }
+    any read_all(_, name) returned files { name == top_file and identical(result, files) }
   }
 
   // Once the files are read, they're refused exactly when they have a cycle, and one is named.
@@ -24,7 +28,9 @@ pub fn load(project: Project, top_file: Str) -> Layout fails Problem {
     fails == has_cycle(files.imports) and if fails Problem(problem) { names_cycle(problem, files) }
   }
 
-  in_merge_order(read_all(project, top_file))
+  files = read_all(project, top_file)
+  refuse_cycles(files)
+  files
 }
 
 // Reads each file that `top_file` leads to, and no other.
@@ -65,7 +71,7 @@ fn read_all(project: Project, top_file: Str) -> Files fails Problem {
     matrices.push(parsed.matrix)
   }
 
-  Files { paths: found.keys(), matrices, imports }
+  Files { paths: found.keys(), matrices, imports, variants: List.filled(found.size, List<Int>()) }
 }
 
 // Returns the number of the file that each name leads to. A file that's new is added to `found`.
@@ -93,21 +99,18 @@ fn number_imports(
   numbers
 }
 
-fn in_merge_order(files: Files) -> Layout fails Problem {
+fn refuse_cycles(files: Files) fails Problem {
   proved require are_numbered(files)
-  claim if succeeds { are_in_merge_order(result, files) }
   claim fails == has_cycle(files.imports)
   claim if fails Problem(problem) { names_cycle(problem, files) }
 
-  order = import_order.merge_order(files.imports, 0) catch cycle {
+  _ = import_order.merge_order(files.imports, 0) catch cycle {
     fail Problem.import_cycle(cycle.files.map(file => files.paths[file]))
   }
-
-  Layout.new(files.matrices, order, [Variant { file: none, own: [] }])
 }
 
 // No path has two numbers, and imports lead from the top-level file to each of the others.
-spec fn are_numbered(files: Files) -> Bool {
+pub spec fn are_numbered(files: Files) -> Bool {
   files.paths.size == files.matrices.size == files.imports.size
     and files.paths.all_distinct(path => path)
     and are_in_range(files.imports)
@@ -140,12 +143,6 @@ spec fn was_read(path: Text, matrix: Matrix, imports: [Int], paths: [Text]) -> B
       and identical(parsed.matrix, matrix)
       and are_numbers_of(imports, parsed.imports, path, paths)
   }
-}
-
-spec fn are_in_merge_order(layout: Layout, files: Files) -> Bool {
-  identical(layout.matrices, files.matrices)
-    and is_merge_order(layout.shared_files, files.imports, 0)
-    and every file in 0..files.imports.size { layout.shared_files.has(file) }
 }
 
 spec fn names_cycle(problem: Problem, files: Files) -> Bool {

@@ -2,6 +2,7 @@ import file_details
 import io
 import json
 import system { FakeDisk }
+import ./variants
 
 with Fs, Disk, FileInfo, FileControl = FakeDisk.new()
 
@@ -14,7 +15,7 @@ fn write(file: Str, imports: [Text]) {
 }
 
 fn order_from(top_file: Str) -> List<Text> {
-  layout = load(Project.new("repo"), top_file)
+  layout = variants.lay_out(load(Project.new("repo"), top_file))
   layout.shared_files.map(file => layout.matrices[file].includes[0].place.file)
 }
 

@@ -24,8 +24,12 @@ pub type Problem =
   | malformed(file: Text, reason: Text)
   // Each of these files imports the next, and the last one imports the first.
   | import_cycle(List<Text>)
-  // An exclusion names a key that isn't an axis in any of the files.
+  // An exclusion names a key that isn't an axis in any variant that it applies to.
   | unknown_axis(exclusion: Place, key: Text)
+  // A file that's listed as a variant is also one of the shared files.
+  | shared_variant(variant: Text, listed_by: Text)
+  // This is one of a variant's own files, and it lists variants.
+  | nested_variants(Text)
 
 Problem is Shown {
   fn text(self) -> Text {
@@ -40,6 +44,10 @@ Problem is Shown {
       :unknown_axis(at, key) => {
         "{word(at.file)}: exclude[{at.index}] names {word(key)}, which isn't an axis"
       }
+      :shared_variant(variant, listed_by) => {
+        "{word(variant)}, listed by {word(listed_by)}, is both a variant and a shared file"
+      }
+      :nested_variants(file) => "{word(file)} is a variant's own file, and lists variants"
     }
   }
 }

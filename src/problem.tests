@@ -14,6 +14,7 @@ fn read_name(shown: Str) -> Text {
 // Each name that a refusal can hold, with the text that comes before and after it.
 fn refusals_naming(name: Text) -> List<(Problem, Text, Text)> {
   outside = " is outside the project folder, or in a folder that's closed"
+  both = ", is both a variant and a shared file"
   [
     (:out_of_reach(Reference { name }), "", outside),
     (:out_of_reach(Reference { name, imported_by: "a" }), "", " (imported by a){outside}"),
@@ -31,6 +32,9 @@ fn refusals_naming(name: Text) -> List<(Problem, Text, Text)> {
       "a: exclude[0] names ",
       ", which isn't an axis",
     ),
+    (:shared_variant(name, "a"), "", ", listed by a{both}"),
+    (:shared_variant("a", name), "a, listed by ", both),
+    (:nested_variants(name), "", " is a variant's own file, and lists variants"),
   ]
 }
 
