@@ -5,8 +5,8 @@ import ./matrix { Axis, AxisValue, Entry, Matrix, Place }
 import ./problem { Problem }
 import ./rules { are_listed_in, are_placed_in }
 
-// What one file says. `imports` has the names as they were written.
-pub data Fragment { imports: List<Text>, matrix: Matrix }
+// What one file says. `imports` and `variants` have the names as they were written.
+pub data Fragment { imports: List<Text>, variants: List<Text>, matrix: Matrix }
 
 pub fn parse(file: Str, contents: [u8]) -> Fragment fails Problem {
   // A job's sources are copied from these, so each has to name this file and its own position.
@@ -28,7 +28,7 @@ pub fn parse(file: Str, contents: [u8]) -> Fragment fails Problem {
 
 fn read_fragment(file: Str, root: json.Node) -> Fragment {
   // A misspelled "exclude" would otherwise run the jobs that it was meant to stop.
-  root.deny_unknown_names(["import", "axes", "exclude", "include"])
+  root.deny_unknown_names(["import", "axes", "exclude", "include", "variants"])
 
   // Every such half is read as U+FFFD, so values that differ would silently become one.
   if json.has_lone_surrogate(root.json()) {
@@ -36,7 +36,8 @@ fn read_fragment(file: Str, root: json.Node) -> Fragment {
   }
 
   Fragment {
-    imports: root.at("import").opt_list(f: name => name.text(min: 1)) else [],
+    imports: read_names(root.at("import")),
+    variants: read_names(root.at("variants")),
     matrix: Matrix {
       axes: read_axes(file, root.at("axes")),
       exclusions: read_entries(file, root.at("exclude")),
@@ -44,6 +45,8 @@ fn read_fragment(file: Str, root: json.Node) -> Fragment {
     },
   }
 }
+
+fn read_names(node: json.Node) -> List<Text> { node.opt_list(f: name => name.text(min: 1)) else [] }
 
 fn read_axes(file: Str, node: json.Node) -> List<Axis> {
   claim if succeeds { are_listed_in(result, file) }

@@ -10,6 +10,7 @@ test "a file with every part is read in the order that it was written" {
     \{
       // The compilers are shared with the nightly build.
       "import": ["b.json", "../a.json"],
+      "variants": ["win.json", "mac.json"],
       "axes": \{"os": ["mac", "linux"], "cc": ["gcc"]},
       "exclude": [\{"os": "mac", "cc": "gcc"}],
       "include": [\{"os": "linux", "coverage": true}, \{"retries": 2},],
@@ -17,6 +18,7 @@ test "a file with every part is read in the order that it was written" {
     """
   expect parse("ci.json", text) == Fragment {
     imports: ["b.json", "../a.json"],
+    variants: ["win.json", "mac.json"],
     matrix: Matrix {
       axes: [axis("os", "mac linux"), axis("cc", "gcc")],
       exclusions: entries(["os=mac cc=gcc"]),
@@ -26,7 +28,8 @@ test "a file with every part is read in the order that it was written" {
 }
 
 test "every part may be left out" {
-  expect parse("ci.json", `{}`) == Fragment { imports: [], matrix: Matrix {} }
+  expect parse("ci.json", each(`{}`, `{"variants": []}`, `{"variants": null}`))
+    == Fragment { imports: [], variants: [], matrix: Matrix {} }
 }
 
 test "a number keeps its spelling" {
@@ -45,6 +48,8 @@ test "a mistake is refused, with its file and its place" {
   expect refusal(`{"include": [{"a": 1}, {}]}`) == "ci.json: include[1] must have at least one key"
   expect refusal(`{"exclude": [{}]}`) == "ci.json: exclude[0] must have at least one key"
   expect refusal(`{"import": [""]}`) == "ci.json: import[0] must be 1 or more characters"
+  expect refusal(`{"variants": [""]}`) == "ci.json: variants[0] must be 1 or more characters"
+  expect refusal(`{"variants": "win.json"}`) == "ci.json: variants must be a list"
 }
 
 test "a file that isn't one JSON object is refused" {

@@ -1,4 +1,4 @@
-// Follows the imports from a top-level file.
+// Follows the imports and the variants from a top-level file.
 
 import ./fragment
 import ./import_order { are_all_reached, are_in_range, has_cycle, is_cycle }
@@ -25,7 +25,8 @@ pub fn load(project: Project, top_file: Str) -> Files fails Problem {
   // Once the files are read, they're refused exactly when they have a cycle, and one is named.
   claim if fails { read_all called }
   claim every read_all(_, _) returned files {
-    fails == has_cycle(files.imports) and if fails Problem(problem) { names_cycle(problem, files) }
+    fails == has_cycle(links_of(files))
+      and if fails Problem(problem) { names_cycle(problem, files) }
   }
 
   files = read_all(project, top_file)
@@ -40,42 +41,57 @@ fn read_all(project: Project, top_file: Str) -> Files fails Problem {
   claim if succeeds { leads_to(top_file, none, result.paths[0]) }
   claim if succeeds {
     every file in 0..result.paths.size {
-      was_read(result.paths[file], result.matrices[file], result.imports[file], result.paths)
+      was_read(
+        result.paths[file],
+        result.matrices[file],
+        result.imports[file],
+        result.variants[file],
+        result.paths,
+      )
     }
   }
 
   // Files are numbered as they're found, and read in that order. A loop does this, since a long
   // chain of imports would overflow the small stack that an async call gets.
-  var found = Map<Text, Reference>(), matrices = List<Matrix>(), imports = List<List<Int>>()
+  var found = Map<Text, Reference>(), matrices = List<Matrix>()
+  var imports = List<List<Int>>(), variants = List<List<Int>>()
   top = Reference { name: top_file }
   found[project.locate(top)] = top
   while matrices.size < found.size {
     invariant not has_met_bad_file()
-    invariant imports.size == matrices.size <= found.size and found.size > 0
+    invariant imports.size == variants.size == matrices.size
+    invariant matrices.size <= found.size and found.size > 0
     invariant every list in imports {
       every file in list { 0 <= file < found.size }
     }
 
+    invariant every list in variants {
+      every file in list { 0 <= file < found.size }
+    }
+
     invariant every file in 1..found.size {
-      any importer in 0..min(file, imports.size) { imports[importer].has(file) }
+      any finder in 0..min(file, imports.size) {
+        imports[finder].has(file) or variants[finder].has(file)
+      }
     }
 
     invariant leads_to(top_file, none, found.key_at(0))
     invariant every file in 0..matrices.size {
-      was_read(found.key_at(file), matrices[file], imports[file], found.keys())
+      was_read(found.key_at(file), matrices[file], imports[file], variants[file], found.keys())
     }
 
     path = copy found.key_at(matrices.size)
     parsed = fragment.parse(path, project.read(path, found.value_at(matrices.size)))
-    imports.push(number_imports(project, edit found, path, parsed.imports))
+    imports.push(number_files(project, edit found, path, parsed.imports))
+    variants.push(number_files(project, edit found, path, parsed.variants))
     matrices.push(parsed.matrix)
   }
 
-  Files { paths: found.keys(), matrices, imports, variants: List.filled(found.size, List<Int>()) }
+  Files { paths: found.keys(), matrices, imports, variants }
 }
 
 // Returns the number of the file that each name leads to. A file that's new is added to `found`.
-fn number_imports(
+fn number_files(
   project: Project,
   edit found: Map<Text, Reference>,
   importer: Str,
@@ -101,20 +117,27 @@ fn number_imports(
 
 fn refuse_cycles(files: Files) fails Problem {
   proved require are_numbered(files)
-  claim fails == has_cycle(files.imports)
+  claim fails == has_cycle(links_of(files))
   claim if fails Problem(problem) { names_cycle(problem, files) }
 
-  _ = import_order.merge_order(files.imports, 0) catch cycle {
+  links = List.filled_by(files.paths.size, file => files.imports[file] + files.variants[file])
+  _ = import_order.merge_order(links, 0) catch cycle {
     fail Problem.import_cycle(cycle.files.map(file => files.paths[file]))
   }
 }
 
-// No path has two numbers, and imports lead from the top-level file to each of the others.
+// What each file imports, and then what it lists as variants.
+spec fn links_of(files: Files) -> [List<Int>] {
+  range_list(0, files.paths.size).map(file => files.imports[file] + files.variants[file])
+}
+
+// No path has two numbers, and links lead from the top-level file to each of the others.
 pub spec fn are_numbered(files: Files) -> Bool {
-  files.paths.size == files.matrices.size == files.imports.size
+  files.paths.size == files.matrices.size == files.imports.size == files.variants.size
     and files.paths.all_distinct(path => path)
     and are_in_range(files.imports)
-    and are_all_reached(files.imports)
+    and are_in_range(files.variants)
+    and are_all_reached(links_of(files))
 }
 
 spec fn has_met_bad_file() -> Bool {
@@ -135,19 +158,26 @@ spec fn are_numbers_of(numbers: [Int], names: [Text], importer: Text, paths: [Te
   }
 }
 
-// The matrix and the imports are those that were parsed from the contents of the file at `path`.
-spec fn was_read(path: Text, matrix: Matrix, imports: [Int], paths: [Text]) -> Bool {
+// The matrix, imports and variants are those that were parsed from the file at `path`.
+spec fn was_read(
+  path: Text,
+  matrix: Matrix,
+  imports: [Int],
+  variants: [Int],
+  paths: [Text],
+) -> Bool {
   any fragment.parse(file, contents) returned parsed {
     file == path
       and Project.read(path: path) returned contents
       and identical(parsed.matrix, matrix)
       and are_numbers_of(imports, parsed.imports, path, paths)
+      and are_numbers_of(variants, parsed.variants, path, paths)
   }
 }
 
 spec fn names_cycle(problem: Problem, files: Files) -> Bool {
   problem is :import_cycle(named) and any cycle: List<Int> {
-    is_cycle(cycle, files.imports) and named.size == cycle.size and every at, file in cycle {
+    is_cycle(cycle, links_of(files)) and named.size == cycle.size and every at, file in cycle {
       0 <= file < files.paths.size and named[at] == files.paths[file]
     }
   }

@@ -4,7 +4,8 @@ import system
 import ./matrix { Place }
 import ./quoting { escaped, word }
 
-// A file's name as it was written, and the file that imports it, if it isn't the top-level one.
+// A file's name as it was written, and the file that imports it or lists it as a variant. The
+// top-level file has none.
 pub data Reference { name: Text, imported_by: Text? = none }
 
 Reference is Shown {
@@ -22,7 +23,7 @@ pub type Problem =
   | unreadable(file: Reference, reason: system.FsError)
   // A file isn't written as a matrix. The reason says what the mistake is, and usually where.
   | malformed(file: Text, reason: Text)
-  // Each of these files imports the next, and the last one imports the first.
+  // Each of these files imports the next or lists it as a variant, and so does the last the first.
   | import_cycle(List<Text>)
   // An exclusion names a key that isn't an axis in any variant that it applies to.
   | unknown_axis(exclusion: Place, key: Text)
