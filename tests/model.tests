@@ -32,10 +32,10 @@ fn rows_json(rows: [Row]) -> Text {
   objects.map(members => "\{{members}}").join(", ")
 }
 
-fn file_json(file: File, imports: Str) -> Text {
+fn file_json(file: File, imports: Str, variants: Str = "") -> Text {
   axes = file.axes.map(((key, values)) => "\"k{key}\": {values}")
   """
-    \{"import": [{imports}], "axes": \{{axes.join(", ")}},
+    \{"import": [{imports}], "variants": [{variants}], "axes": \{{axes.join(", ")}},
     "exclude": [{rows_json(file.exclusions)}], "include": [{rows_json(file.includes)}]}
     """
 }
@@ -86,7 +86,12 @@ fn included(include: Include, key: Key) -> Setting? {
   Setting { key: "k{key}", value: "{value}", source: :include(include.place) }
 }
 
-fn combination_job(files: [File], combination: Row, includes: [Include]) -> Job {
+fn combination_job(
+  files: [File],
+  file_names: [Text],
+  combination: Row,
+  includes: [Include],
+) -> Job {
   matching = includes.filter(include => not would_overwrite(include, combination))
   pairs = firsts(combination + matching.flat_map(include => include.row), pair => pair.0)
   settings = pairs.filter_map(((key, value)) => {
@@ -95,10 +100,15 @@ fn combination_job(files: [File], combination: Row, includes: [Include]) -> Job 
     }
 
     first = try files.find_where(file => listed_by(file, key).has(value))
-    Setting { key: "k{key}", value: "{value}", source: :axis(names[first]) }
+    Setting { key: "k{key}", value: "{value}", source: :axis(file_names[first]) }
   })
 
   Job { kind: :combination, settings, includes: matching.map(include => include.place) }
+}
+
+fn own_job(include: Include) -> Job {
+  settings = include.row.filter_map(pair => included(include, pair.0))
+  Job { kind: :standalone, settings, includes: [include.place] }
 }
 
 fn model_jobs(files: [File]) -> List<Job> {
@@ -113,11 +123,10 @@ fn model_jobs(files: [File]) -> List<Job> {
     }
   }
 
-  var jobs = combinations.map(combination => combination_job(files, combination, includes))
+  var jobs = combinations.map(combination => combination_job(files, names, combination, includes))
   for include in includes {
     if combinations.all(combination => would_overwrite(include, combination)) {
-      settings = include.row.filter_map(pair => included(include, pair.0))
-      jobs.push(Job { kind: :standalone, settings, includes: [include.place] })
+      jobs.push(own_job(include))
     }
   }
 
@@ -150,4 +159,179 @@ test "three files give the model's jobs, in its order and with its sources" (dra
   Fs.write_file("repo/left.json", file_json(files[1], ""))
   Fs.write_file("repo/top.json", file_json(files[2], `"right.json", "left.json"`))
   expect matrix_merger.expand("repo", "top.json") == model_jobs(files)
+}
+
+// A project with variants has seven files, named by their numbers. A file only imports or lists
+// those with higher numbers, so there's no cycle, and the top-level file is 0.
+type Number = Int where 0 <= it < 7
+
+data Project {
+  files: List<File>,
+  imports: List<(Number, Number)>,
+  listings: List<(Number, Number)>,
+}
+
+// A variant's file, and all the files of its matrix.
+data Variant { name: Text?, numbers: List<Int> }
+
+fn targets(links: [(Number, Number)], from: Int) -> List<Int> {
+  links.filter(link => link.0 == from).map(link => Int(link.1))
+}
+
+fn Project.led_to_by(self, number: Int) -> List<Int> {
+  firsts(targets(@imports, number).flat_map(next => @led_to_by(next)) + [number], each => each)
+}
+
+fn Project.variants(self) -> List<Variant> {
+  common = @led_to_by(0)
+  listed = firsts(common.flat_map(number => targets(@listings, number)), each => each)
+  if listed.is_empty() { return [Variant { name: none, numbers: common }] }
+  listed.map(number => Variant {
+    name: "{number}",
+    numbers: common + @led_to_by(number).filter(own => not common.has(own)),
+  })
+}
+
+fn Project.files_of(self, variant: Variant) -> List<File> {
+  variant.numbers.map(number => @files[number])
+}
+
+fn Project.has_axis(self, variant: Variant, key: Key) -> Bool {
+  axis_keys(@files_of(variant)).any(axis => axis == key)
+}
+
+fn Project.variants_with(self, number: Int) -> List<Variant> {
+  @variants().filter(variant => variant.numbers.has(number))
+}
+
+fn Project.is_axis_for(self, number: Int, key: Key) -> Bool {
+  @variants_with(number).any(variant => @has_axis(variant, key))
+}
+
+fn Project.remaining(self, variant: Variant) -> List<Row> {
+  exclusions = @files_of(variant).flat_map(file => file.exclusions)
+  all_combinations(@files_of(variant))
+    .filter(combination => not exclusions.any(row => row.all(pair => combination.has(pair))))
+}
+
+fn Project.includes_of(self, number: Int) -> List<Include> {
+  rows = @files[number].includes
+  List.filled_by(rows.size, index => Include {
+    place: Place { file: "{number}", index },
+    row: rows[index],
+  })
+}
+
+// The file's includes, less those that name an axis which the variant lacks.
+fn Project.includes_for(self, variant: Variant, number: Int) -> List<Include> {
+  @includes_of(number).filter(include => {
+    not include.row.any(pair => @is_axis_for(number, pair.0) and not @has_axis(variant, pair.0))
+  })
+}
+
+fn Project.is_switched_off(self, variant: Variant) -> Bool {
+  not axis_keys(@files_of(variant)).is_empty() and @remaining(variant).is_empty()
+}
+
+fn Project.jobs(self) -> List<Job> {
+  var jobs = List<Job>()
+  for variant in @variants() {
+    includes = variant.numbers.flat_map(number => @includes_for(variant, number))
+    file_names = variant.numbers.map(number => "{number}")
+    for combination in @remaining(variant) {
+      job = combination_job(@files_of(variant), file_names, combination, includes)
+      jobs.push(Job { ..job, variant: variant.name })
+    }
+  }
+
+  fitted = jobs.flat_map(job => job.includes)
+  for number in firsts(@variants().flat_map(variant => variant.numbers), each => each) {
+    is_own = not @led_to_by(0).has(number)
+    if is_own and @variants_with(number).all(variant => @is_switched_off(variant)) { continue }
+    for include in @includes_of(number) {
+      if not fitted.has(include.place) { jobs.push(own_job(include)) }
+    }
+  }
+
+  jobs
+}
+
+fn Project.write(self) {
+  for number, file in @files {
+    imports = targets(@imports, number).map(next => "\"{next}\"").join(", ")
+    variants = targets(@listings, number).map(next => "\"{next}\"").join(", ")
+    Fs.write_file("repo/{number}", file_json(file, imports, variants))
+  }
+}
+
+// Long lists would give each file every axis and exclude everything, and then variants are alike.
+type Few<T> = List<T> where it.size <= 2
+
+data DrawnFile {
+  axes: Few<(AxisKey, Few<Value>)>,
+  exclusion: Few<(Key, Value)>,
+  includes: Few<Few<(Key, Value)>>,
+  imports: Few<Number>,
+  variants: [Number; 3],
+}
+
+fn project_of(drawn: [DrawnFile]) -> Project {
+  var project = Project { files: [], imports: [], listings: [] }
+  for number, file in drawn {
+    project.files.push(File {
+      axes: firsts(
+        file.axes.filter(axis => not axis.1.is_empty()).map(axis => (axis.0, copy axis.1[..])),
+        axis => axis.0,
+      ),
+      exclusions: with_each_key_once([copy file.exclusion[..]]),
+      includes: with_each_key_once(file.includes.map(row => copy row[..])),
+    })
+
+    for next in file.imports {
+      if next > number { project.imports.push((number, next)) }
+    }
+
+    for next in file.variants {
+      if next > number { project.listings.push((number, next)) }
+    }
+  }
+
+  project
+}
+
+fn without_misplaced_variants(take project: Project) -> Project {
+  common = project.led_to_by(0)
+  project.listings.retain(link => common.has(link.0) and not common.has(link.1))
+  project
+}
+
+test "variants give the model's jobs, in its order and with its sources" (drawn: [DrawnFile; 7]) {
+  var project = without_misplaced_variants(project_of(drawn))
+  for number in 0..7 {
+    exclusions = project.files[number].exclusions.filter(
+      row => row.all(pair => project.is_axis_for(number, pair.0))
+    )
+    project.files[number].exclusions = exclusions
+  }
+
+  project.write()
+  expect matrix_merger.expand("repo", "0") == project.jobs()
+}
+
+test "the first exclusion of a key that none of its variants has is refused" (
+  drawn: [DrawnFile; 7],
+) {
+  project = without_misplaced_variants(project_of(drawn))
+  project.write()
+  for number in project.variants().flat_map(variant => variant.numbers) {
+    for index, row in project.files[number].exclusions {
+      if row.first_where(pair => not project.is_axis_for(number, pair.0)) is some(pair) {
+        (place, key) = (Place { file: "{number}", index }, "k{pair.0}")
+        expect matrix_merger.expand("repo", "0") fails :unknown_axis(place, key)
+        return
+      }
+    }
+  }
+
+  expect matrix_merger.expand("repo", "0") == project.jobs()
 }
