@@ -6,12 +6,10 @@ import ./variants
 
 with Fs, Disk, FileInfo, FileControl = FakeDisk.new()
 
-// Writes a file with these imports, and one include to know it by.
-fn write(file: Str, imports: [Text]) {
-  Fs.write_file(
-    "repo/{file}",
-    "\{\"import\": {json.encode(copy imports)}, \"include\": [\{\"x\": 1}]}",
-  )
+// Writes a file with these imports and variants, and one include to know it by.
+fn write(file: Str, imports: [Text], listed: [Text] = []) {
+  links = "\"import\": {json.encode(copy imports)}, \"variants\": {json.encode(copy listed)}"
+  Fs.write_file("repo/{file}", "\{{links}, \"include\": [\{\"x\": 1}]}")
 }
 
 fn order_from(top_file: Str) -> List<Text> {
@@ -93,7 +91,7 @@ fn spelled(folder: Str, to: File, spelling: Spelling) -> Text {
   }
 }
 
-fn write_project(imports: [Import]) {
+fn write_project(imports: [Import], listings: [Import] = []) {
   io.make_folders("repo/links")
   project = io.Folder.open_to_edit("repo")
   file_details.make_symlink("ci/deep", "repo/shortcut")
@@ -101,7 +99,12 @@ fn write_project(imports: [Import]) {
     file_details.make_symlink_below(project, "links/{file}", "../{path}")
     folder = path[..path.size - 1]
     own = imports.filter(each => each.from == file)
-    write(path, own.map(each => spelled(folder, each.to, each.spelling)))
+    listed = listings.filter(each => each.from == file)
+    write(
+      path,
+      own.map(each => spelled(folder, each.to, each.spelling)),
+      listed.map(each => spelled(folder, each.to, each.spelling)),
+    )
   }
 }
 
@@ -117,16 +120,20 @@ fn walked(imports: [Import], trail: [Int], take done: List<Int>, file: Int) -> L
   order + [file]
 }
 
+fn expect_cycle(files: [Text], links: [Import]) {
+  expect not files.is_empty() and Set.of(files).size == files.size
+  for at, file in files {
+    next = files[(at + 1) % files.size]
+    expect links.any(each => paths[each.from] == file and paths[each.to] == next)
+  }
+}
+
 fn expect_plain_walk(imports: [Import], top: File, spelling: Spelling) {
   write_project(imports)
   expected = walked(imports, [], [], top)
   order = order_from(spelled("", top, spelling)) catch :import_cycle(files) {
-    expect expected is none and not files.is_empty() and Set.of(files).size == files.size
-    for at, file in files {
-      next = files[(at + 1) % files.size]
-      expect imports.any(each => paths[each.from] == file and paths[each.to] == next)
-    }
-
+    expect expected is none
+    expect_cycle(files, imports)
     return
   }
 
@@ -155,4 +162,57 @@ test "imports with no cycle are accepted, however they meet" (
   top = downward.map(each => each.from).max_by(file => (ranks[file], file)) else 0
   expect walked(downward, [], [], top) is not none
   expect_plain_walk(downward, top, spelling)
+}
+
+// Most of these links are turned to point at a later file, so that most projects have no cycle.
+fn mostly_onward(drawn: [(Import, u8)]) -> List<Import> {
+  drawn.filter(((each, luck)) => each.from != each.to or luck % 16 == 7).map(((each, luck)) => {
+    if each.from < each.to or luck % 16 == 7 {
+      each
+    } else {
+      Import { ..each, from: each.to, to: each.from }
+    }
+  })
+}
+
+test "any imports and variants give the files of plain walks, or a refusal that's true" (
+  drawn_imports: List<(Import, u8)>,
+  drawn_listings: List<(Import, u8)>,
+) {
+  (imports, listings) = (mostly_onward(drawn_imports), mostly_onward(drawn_listings))
+  write_project(imports, listings)
+  has_no_cycle = walked(imports + listings, [], [], 0) is not none
+  files = load(Project.new("repo"), paths[0]) catch :import_cycle(named) {
+    expect not has_no_cycle
+    expect_cycle(named, imports + listings)
+    return
+  }
+
+  expect has_no_cycle
+  common = walked(imports, [], [], 0) else panic("there's no cycle")
+  used = common.flat_map(file => listings.filter(each => each.from == file))
+  listed = Set.of(used.map(each => each.to)).keys()
+  matrices = listed.map(file => walked(imports, [], common, file) else panic("there's no cycle"))
+  clashing = used.filter(each => common.has(each.to))
+  nesting = listings.filter(
+    each => not common.has(each.from) and matrices.any(matrix => matrix.has(each.from))
+  )
+  layout = variants.lay_out(files) catch problem {
+    expect match problem {
+      :shared_variant(variant, listed_by) =>
+        clashing.any(each => paths[each.to] == variant and paths[each.from] == listed_by)
+      :nested_variants(file) =>
+        clashing.is_empty() and nesting.any(each => paths[each.from] == file)
+      else => false
+    }
+
+    return
+  }
+
+  expect clashing.is_empty() and nesting.is_empty()
+  expect layout.variants.filter_map(variant => variant.file) == listed.map(file => paths[file])
+  for variant, matrix in matrices {
+    expect layout.files_of(variant).map(file => files.paths[file])
+      == matrix.map(file => paths[file])
+  }
 }
