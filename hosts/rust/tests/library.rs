@@ -27,6 +27,30 @@ fn jobs_arrive_with_their_sources() {
 }
 
 #[test]
+fn a_combination_arrives_with_its_variant() {
+    let project = Project::new("variants");
+    project.write("mac.json", r#"{"axes": {"os": ["mac"]}, "include": [{"os": "bsd"}]}"#);
+    project.write("ci.json", r#"{"variants": ["./mac.json"]}"#);
+    let variants = |top_file| -> Vec<_> {
+        project.expand(top_file).unwrap().into_iter().map(|job| job.variant).collect()
+    };
+
+    assert_eq!(variants("ci.json"), [Some("mac.json".into()), None]);
+    assert_eq!(variants("mac.json"), [None, None]);
+}
+
+#[test]
+fn each_misplaced_variant_has_a_problem_of_its_own() {
+    let project = Project::new("misplaced");
+    project.write("a.json", "{}");
+    project.write("b.json", r#"{"import": ["a.json"], "variants": ["a.json"]}"#);
+    project.write("c.json", r#"{"variants": ["b.json"]}"#);
+    let shared = Problem::SharedVariant { variant: "a.json".into(), listed_by: "b.json".into() };
+    assert_eq!(project.expand("b.json"), Err(shared));
+    assert_eq!(project.expand("c.json"), Err(Problem::NestedVariants("b.json".into())));
+}
+
+#[test]
 fn a_cycle_arrives_as_its_files() {
     let project = Project::new("cycle");
     project.write("ci.json", r#"{"import": ["a.json"]}"#);
@@ -49,8 +73,10 @@ fn nothing_outside_the_folder_is_read() {
     for name in ["../secret.json", &absolute, "relative", "absolute", "up/secret.json"] {
         let refusal =
             |imported_by| Problem::OutOfReach(Reference { name: name.into(), imported_by });
-        project.write("ci.json", &format!(r#"{{"import": [{name:?}]}}"#));
-        assert_eq!(project.expand("ci.json"), Err(refusal(Some("ci.json".into()))));
+        for part in ["import", "variants"] {
+            project.write("ci.json", &format!(r#"{{"{part}": [{name:?}]}}"#));
+            assert_eq!(project.expand("ci.json"), Err(refusal(Some("ci.json".into()))));
+        }
         assert_eq!(project.expand(name), Err(refusal(None)));
     }
 }

@@ -76,3 +76,27 @@ fn options_that_a_later_axis_rules_out_are_never_multiplied() {
     let call = stet::Limits::new().memory(64 << 20).over(expand(project.folder(), "ci.json"));
     assert_eq!(stet::block_on(call).unwrap().len(), 8 * 8);
 }
+
+#[test]
+fn shared_entries_are_not_held_once_for_each_of_a_thousand_variants() {
+    let project = Project::new("many-variants");
+    let names: Vec<_> = (0..1000).map(|n| format!("v{n}")).collect();
+    for name in &names {
+        project.write(name, &format!(r#"{{"axes": {{"os": ["{name}"], "cc": ["old", "new"]}}}}"#));
+    }
+
+    let entries = |pair: &str| -> String {
+        let all: Vec<_> =
+            names.iter().map(|name| format!(r#"{{"os": "{name}", {pair}}}"#)).collect();
+        all.join(",")
+    };
+    let (exclude, include) = (entries(r#""cc": "old""#), entries(r#""cache": "on""#));
+    let top =
+        format!(r#"{{"variants": {names:?}, "exclude": [{exclude}], "include": [{include}]}}"#);
+    project.write("ci.json", &top);
+
+    let call = stet::Limits::new().memory(64 << 20).over(expand(project.folder(), "ci.json"));
+    let jobs = stet::block_on(call).unwrap();
+    assert!(jobs.iter().all(|job| job.includes.len() == 1));
+    assert_eq!(jobs.into_iter().map(|job| job.variant.unwrap()).collect::<Vec<_>>(), names);
+}

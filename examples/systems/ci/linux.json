@@ -1,0 +1,4 @@
+{
+  "import": ["unix.json"],
+  "axes": {"os": ["linux"], "cc": ["gcc", "clang"]}
+}

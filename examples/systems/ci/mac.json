@@ -1,0 +1,4 @@
+{
+  "import": ["unix.json"],
+  "axes": {"os": ["mac"], "cc": ["clang"]}
+}
