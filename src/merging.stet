@@ -1,17 +1,26 @@
 // Merges the files of each variant into its matrix.
 
-import ./layout { Layout, applies_to }
+import ./layout { Layout }
 import ./matrix { Axis, AxisValue }
 import ./problem { Problem }
 import ./rules {
   are_merged, credits_the_first, excludes_unknown_axis, has_just_the_names, has_just_the_values,
-  has_no_repeats, is_axis_for, is_from_first, names_unknown_axis,
+  has_no_repeats, is_axis_in, is_from_first, names_unknown_axis,
 }
 
 // The files, and the axes of each variant. Entries stay in their files, since a shared one would
 // otherwise be held once for each variant.
-pub type Merged { pub readonly layout: Layout, pub readonly axes: List<List<Axis>> }
+pub type Merged {
+  pub readonly layout: Layout,
+  pub readonly axes: List<List<Axis>>,
+  axis_names: List<Set<Text>>,
+}
   claim are_merged(@axes, @layout)
+  claim @axis_names.size == @axes.size and every variant in 0..@axes.size {
+    every key: Text {
+      @axis_names[variant].has(key) == is_axis_in(@layout, variant, key)
+    }
+  }
 
 pub fn merge(take layout: Layout) -> Merged fails Problem {
   claim if succeeds { identical(result.layout, old layout) }
@@ -26,7 +35,8 @@ pub fn merge(take layout: Layout) -> Merged fails Problem {
     merge_axes(layout.files_of(variant).flat_map(file => layout.matrices[file].axes))
   })
 
-  merged = Merged { layout, axes }
+  axis_names = axes.map(each => Set.of(each.map(axis => axis.name)))
+  merged = Merged { layout, axes, axis_names }
 
   // A misspelled axis would otherwise run the jobs that the exclusion was meant to stop.
   for file in merged.layout.all_files() {
@@ -44,7 +54,9 @@ pub fn merge(take layout: Layout) -> Merged fails Problem {
 }
 
 pub fn Merged.has_axis(self, variant: Int, key: Str) -> Bool {
-  @axes[variant].any(axis => axis.name == key)
+  claim result == is_axis_in(@layout, variant, key)
+
+  @axis_names[variant].has(key)
 }
 
 // Joins the axes that share a name. A value that's listed again keeps its first place and file.
