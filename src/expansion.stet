@@ -1,13 +1,20 @@
 // Turns the variants into their jobs, by applying the includes to what the exclusions left.
 
+part expansion_proofs
+
 import ./combinations { Combination }
 import ./job { Job, Setting }
+import ./layout { applies_to }
 import ./matrix { Entry }
 import ./merging { Merged }
 import ./rules {
-  are_extras, ends_with_own_jobs, has_each_combination, has_each_key_once,
-  has_each_unfitted_include, has_no_other_jobs, loses_no_include, repeats_no_combination, has_key,
-  is_from_last, is_job_of_combination, is_job_of_entry, would_overwrite,
+  all_differ, are_extras, axes_in, is_from_axis, is_from_entry, is_written_in, come_by_variant,
+  ends_with_own_jobs, exclusions_in, files_in, files_in_any, fits_nothing, fitting,
+  has_each_combination, has_each_key_once, has_each_unfitted_include, has_key, has_no_other_jobs,
+  includes_from, includes_in, is_axis_for, is_from_last, is_idle, is_in_variant, is_job_in,
+  is_job_of_combination, is_job_of_entry, is_job_of_variant, is_switched_off, is_wanted_in,
+  keeps_variants_apart, lacks_axis, loses_no_include, repeats_no_combination, runs_all_of,
+  unfitted_in, unfitted_of, would_overwrite,
 }
 
 // Returns a job for each combination, variant by variant, and then one for each include that fits
@@ -19,43 +26,124 @@ pub fn jobs_of(merged: Merged) -> List<Job> {
   claim ends_with_own_jobs(result, merged)
   claim loses_no_include(result, merged)
   claim repeats_no_combination(result, merged)
+  claim come_by_variant(result, merged)
+  claim keeps_variants_apart(result, merged.layout)
   claim every job in result { has_each_key_once(job.settings) }
 
-  layout = merged.layout
-  remaining = List.filled_by(layout.variants.size, variant => {
-    exclusions = layout.files_of(variant).flat_map(file => layout.matrices[file].exclusions)
-    combinations.remaining(merged.axes[variant], exclusions)
-  })
-
-  axis_keys = List.filled_by(layout.matrices.size, file => axis_keys_of(merged, file))
-  var jobs = List<Job>()
-  for variant, each in layout.variants {
-    includes = layout.files_of(variant).flat_map(file => {
-      layout.matrices[file].includes.filter(entry => {
-        has_axes_for(merged, variant, entry, axis_keys[file])
-      })
-    })
-
-    jobs.append(remaining[variant].map(combination => extended(combination, includes, each.file)))
-  }
-
-  unfitted =
-    layout.all_files().flat_map(file => unfitted_includes(merged, remaining, file, axis_keys[file]))
-  jobs.append(unfitted.map(entry => standalone(entry)))
+  remaining = List.filled_by(merged.axes.size, variant => remaining_in(merged, variant))
+  axis_keys = List.filled_by(merged.layout.matrices.size, file => axis_keys_of(merged, file))
+  var jobs = combination_jobs(merged, remaining, axis_keys)
+  own = own_jobs(merged, remaining, axis_keys)
+  proof joined_jobs(merged, jobs, own, jobs + own)
+  jobs.append(own)
+  proof no_include_is_lost(merged, jobs)
+  proof jobs_are_sound(merged, jobs)
   jobs
+}
+
+fn remaining_in(merged: Merged, variant: Int) -> List<Combination> {
+  claim are_remaining(result, merged, variant)
+
+  layout = merged.layout
+  exclusions = layout.files_of(variant).flat_map(file => layout.matrices[file].exclusions)
+  prove identical(exclusions, exclusions_in(layout, variant))
+  combinations.remaining(merged.axes[variant], exclusions)
 }
 
 // Returns the keys of the file's includes that are an axis in any variant that they apply to.
 fn axis_keys_of(merged: Merged, file: Int) -> Set<Text> {
+  claim if files_in_any(merged.layout).has(file) { are_axis_keys(result, merged, file) }
+
   variants = merged.layout.variants_with(file)
-  keys = Set.of(merged.layout.matrices[file].includes.flat_map(entry => entry.values.keys()))
-  keys.filter(key => variants.any(variant => merged.has_axis(variant, key)))
+  var keys = Set.of(merged.layout.matrices[file].includes.flat_map(entry => entry.values.keys()))
+  prove every entry in merged.layout.matrices[file].includes {
+    every key, _ in entry.values { keys.has(key) }
+  }
+
+  keys.retain(key => merged.has_axis_in_any(variants, key))
+  keys
 }
 
 // An include fits nothing in a variant that lacks one of its axes. Otherwise `toolset: v143` would
 // be added as an extra key to the jobs of every system that has no toolsets.
 fn has_axes_for(merged: Merged, variant: Int, entry: Entry, axis_keys: Set<Text>) -> Bool {
+  proved require 0 <= variant < merged.axes.size
+  claim every file in 0..merged.layout.matrices.size {
+    if are_axis_keys(axis_keys, merged, file) and merged.layout.matrices[file].includes.has(entry) {
+      result == not lacks_axis(merged.layout, variant, file, entry)
+    }
+  }
+
   entry.values.all((key, _) => not axis_keys.has(key) or merged.has_axis(variant, key))
+}
+
+fn combination_jobs(
+  merged: Merged,
+  remaining: [List<Combination>],
+  axis_keys: [Set<Text>],
+) -> List<Job> {
+  proved require are_all_remaining(remaining, merged) and are_all_axis_keys(axis_keys, merged)
+  claim are_combination_jobs(result, merged, merged.axes.size)
+
+  var jobs = List<Job>()
+  for variant in 0..merged.axes.size {
+    invariant are_combination_jobs(jobs, merged, variant)
+
+    includes = includes_for(merged, variant, axis_keys)
+    file = merged.layout.variants[variant].file
+    added = remaining[variant].map(combination => extended(combination, includes, file))
+    prove every i in 0..added.size { is_job_in(merged, variant, remaining[variant][i], added[i]) }
+    proof one_more_variant(merged, variant, remaining[variant], jobs, added, jobs + added)
+    jobs.append(added)
+  }
+
+  jobs
+}
+
+// Returns the includes that can fit the variant's combinations, in merge order.
+fn includes_for(merged: Merged, variant: Int, axis_keys: [Set<Text>]) -> List<Entry> {
+  proved require 0 <= variant < merged.axes.size and are_all_axis_keys(axis_keys, merged)
+  claim identical(result, includes_in(merged.layout, variant))
+
+  files = merged.layout.files_of(variant)
+  var includes = List<Entry>()
+  for at, file in files {
+    invariant identical(
+      includes,
+      files[..at].flat_map(each => includes_from(merged.layout, variant, each)),
+    )
+
+    includes.append(includes_of(merged, variant, file, axis_keys[file]))
+  }
+
+  includes
+}
+
+fn includes_of(merged: Merged, variant: Int, file: Int, axis_keys: Set<Text>) -> List<Entry> {
+  proved require 0 <= variant < merged.axes.size
+  claim if are_axis_keys(axis_keys, merged, file) {
+    identical(result, includes_from(merged.layout, variant, file))
+  }
+
+  merged.layout.matrices[file].includes.filter(
+    entry => has_axes_for(merged, variant, entry, axis_keys)
+  )
+}
+
+fn own_jobs(merged: Merged, remaining: [List<Combination>], axis_keys: [Set<Text>]) -> List<Job> {
+  proved require are_all_remaining(remaining, merged) and are_all_axis_keys(axis_keys, merged)
+  claim are_own_jobs(result, merged)
+
+  files = merged.layout.all_files()
+  var unfitted = List<Entry>()
+  for at, file in files {
+    invariant identical(unfitted, files[..at].flat_map(each => unfitted_of(merged, each)))
+
+    unfitted.append(unfitted_includes(merged, remaining, file, axis_keys[file]))
+  }
+
+  prove identical(unfitted, unfitted_in(merged))
+  unfitted.map(entry => standalone(entry))
 }
 
 // Returns the file's includes that become jobs of their own.
@@ -65,18 +153,52 @@ fn unfitted_includes(
   file: Int,
   axis_keys: Set<Text>,
 ) -> List<Entry> {
+  proved require are_all_remaining(remaining, merged)
+  proved require files_in_any(merged.layout).has(file) and are_axis_keys(axis_keys, merged, file)
+  claim identical(result, unfitted_of(merged, file))
+
   variants = merged.layout.variants_with(file)
 
   // Excluding a whole system would otherwise leave its settings to run as jobs.
   are_all_off =
     variants.all(variant => not merged.axes[variant].is_empty() and remaining[variant].is_empty())
+  prove every variant in 0..merged.axes.size {
+    is_switched_off(merged, variant)
+      == (not merged.axes[variant].is_empty() and remaining[variant].is_empty())
+  } by {
+    prove if remaining[variant].size > 0 { is_wanted_in(merged, variant, remaining[variant][0]) }
+  }
+
+  prove is_idle(merged, file) == (are_all_off and merged.layout.own_files.has(file))
   if are_all_off and merged.layout.is_own(file) { return [] }
 
-  merged.layout.matrices[file].includes.filter(entry => {
-    not variants.any(variant => {
-      has_axes_for(merged, variant, entry, axis_keys)
-        and remaining[variant].any(each => fits(entry, each))
-    })
+  merged.layout.matrices[file].includes.filter(
+    entry => not fits_any(merged, remaining, variants, entry, axis_keys)
+  )
+}
+
+fn fits_any(
+  merged: Merged,
+  remaining: [List<Combination>],
+  variants: [Int],
+  entry: Entry,
+  axis_keys: Set<Text>,
+) -> Bool {
+  proved require are_all_remaining(remaining, merged)
+  proved require every variant in variants { 0 <= variant < merged.axes.size }
+  claim every file in 0..merged.layout.matrices.size {
+    if are_axis_keys(axis_keys, merged, file)
+        and merged.layout.matrices[file].includes.has(entry)
+        and (every variant: Int {
+          variants.has(variant) == applies_to(merged.layout, file, variant)
+        }) {
+      result == not fits_nothing(merged, file, entry)
+    }
+  }
+
+  variants.any(variant => {
+    has_axes_for(merged, variant, entry, axis_keys)
+      and remaining[variant].any(each => fits(entry, each))
   })
 }
 

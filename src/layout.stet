@@ -36,10 +36,31 @@ pub fn Layout.new(
   for number, variant in variants {
     invariant are_owners(owners, variants[..number]) and owners.size == matrices.size
 
-    for file in variant.own { owners[file].push(number) }
+    add_owner(edit owners, number, variant.own)
   }
 
   Layout { matrices, shared_files, variants, own_files, owners }
+}
+
+fn add_owner(edit owners: List<List<Int>>, variant: Int, files: [Int]) {
+  claim owners.size == old owners.size
+  claim every file in 0..owners.size {
+    every each: Int {
+      owners[file].has(each)
+        == ((old owners)[file].has(each) or (each == variant and files.has(file)))
+    }
+  }
+
+  for at, added in files {
+    invariant owners.size == old owners.size and every file in 0..owners.size {
+      every each: Int {
+        owners[file].has(each)
+          == ((old owners)[file].has(each) or (each == variant and files[..at].has(file)))
+      }
+    }
+
+    owners[added].push(variant)
+  }
 }
 
 // The files of a variant's matrix, in merge order.

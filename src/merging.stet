@@ -1,11 +1,11 @@
 // Merges the files of each variant into its matrix.
 
-import ./layout { Layout }
+import ./layout { Layout, applies_to }
 import ./matrix { Axis, AxisValue }
 import ./problem { Problem }
 import ./rules {
   are_merged, credits_the_first, excludes_unknown_axis, has_just_the_names, has_just_the_values,
-  has_no_repeats, is_axis_in, is_from_first, names_unknown_axis,
+  has_no_repeats, files_in_any, is_axis_for, is_axis_in, is_from_first, names_unknown_axis,
 }
 
 // The files, and the axes of each variant. Entries stay in their files, since a shared one would
@@ -38,19 +38,39 @@ pub fn merge(take layout: Layout) -> Merged fails Problem {
   axis_names = axes.map(each => Set.of(each.map(axis => axis.name)))
   merged = Merged { layout, axes, axis_names }
 
-  // A misspelled axis would otherwise run the jobs that the exclusion was meant to stop.
-  for file in merged.layout.all_files() {
-    variants = merged.layout.variants_with(file)
-    for exclusion in merged.layout.matrices[file].exclusions {
-      for key, _ in exclusion.values {
-        if not variants.any(variant => merged.has_axis(variant, key)) {
-          fail Problem.unknown_axis(exclusion: exclusion.place, key: key)
-        }
+  for file in merged.layout.all_files() { merged.check_exclusions(file) }
+  merged
+}
+
+// A misspelled axis would otherwise run the jobs that the exclusion was meant to stop.
+fn Merged.check_exclusions(self, file: Int) fails Problem {
+  proved require files_in_any(@layout).has(file)
+  claim fails == any exclusion in @layout.matrices[file].exclusions {
+    any key, _ in exclusion.values { not is_axis_for(@layout, file, key) }
+  }
+
+  claim if fails Problem(problem) {
+    problem is :unknown_axis(place, key) and names_unknown_axis(@layout, place, key)
+  }
+
+  variants = @layout.variants_with(file)
+  for exclusion in @layout.matrices[file].exclusions {
+    for key, _ in exclusion.values {
+      if not @has_axis_in_any(variants, key) {
+        fail Problem.unknown_axis(exclusion: exclusion.place, key: key)
       }
     }
   }
+}
 
-  merged
+pub fn Merged.has_axis_in_any(self, variants: [Int], key: Str) -> Bool {
+  claim every file in 0..@layout.matrices.size {
+    if (every variant: Int { variants.has(variant) == applies_to(@layout, file, variant) }) {
+      result == is_axis_for(@layout, file, key)
+    }
+  }
+
+  variants.any(variant => @has_axis(variant, key))
 }
 
 pub fn Merged.has_axis(self, variant: Int, key: Str) -> Bool {

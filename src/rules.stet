@@ -107,25 +107,45 @@ pub spec fn is_job_of_entry(job: Job, entry: Entry) -> Bool {
 
 // The files of a variant's matrix: the shared ones, and then its own.
 pub spec fn files_in(layout: Layout, variant: Int) -> [Int] {
+  require 0 <= variant < layout.variants.size
+  claim every file in result { 0 <= file < layout.matrices.size }
+
   layout.shared_files + layout.variants[variant].own
 }
 
-pub spec fn files_in_any(layout: Layout) -> [Int] { layout.shared_files + layout.own_files }
+pub spec fn files_in_any(layout: Layout) -> [Int] {
+  claim every file in result { 0 <= file < layout.matrices.size }
+
+  layout.shared_files + layout.own_files
+}
 
 pub spec fn axes_in(layout: Layout, variant: Int) -> [Axis] {
+  require 0 <= variant < layout.variants.size
+  claim every axis in result {
+    any file in files_in(layout, variant) { layout.matrices[file].axes.has(axis) }
+  }
+
   files_in(layout, variant).flat_map(file => layout.matrices[file].axes)
 }
 
 pub spec fn exclusions_in(layout: Layout, variant: Int) -> [Entry] {
+  require 0 <= variant < layout.variants.size
+  claim every entry in result {
+    any file in files_in(layout, variant) { layout.matrices[file].exclusions.has(entry) }
+  }
+
   files_in(layout, variant).flat_map(file => layout.matrices[file].exclusions)
 }
 
 pub spec fn is_axis_in(layout: Layout, variant: Int, key: Str) -> Bool {
+  require 0 <= variant < layout.variants.size
+
   axes_in(layout, variant).any(axis => axis.name == key)
 }
 
 // For the file's entries, the key is an axis.
 pub spec fn is_axis_for(layout: Layout, file: Int, key: Str) -> Bool {
+  opaque
   any variant in 0..layout.variants.size {
     applies_to(layout, file, variant) and is_axis_in(layout, variant, key)
   }
@@ -133,6 +153,8 @@ pub spec fn is_axis_for(layout: Layout, file: Int, key: Str) -> Bool {
 
 // The file's entry names an axis that this variant doesn't have.
 pub spec fn lacks_axis(layout: Layout, variant: Int, file: Int, entry: Entry) -> Bool {
+  require 0 <= variant < layout.variants.size
+
   any key, _ in entry.values {
     is_axis_for(layout, file, key) and not is_axis_in(layout, variant, key)
   }
@@ -140,10 +162,19 @@ pub spec fn lacks_axis(layout: Layout, variant: Int, file: Int, entry: Entry) ->
 
 // The includes that can fit the variant's combinations, in merge order.
 pub spec fn includes_in(layout: Layout, variant: Int) -> [Entry] {
+  require 0 <= variant < layout.variants.size
+  claim every entry in result {
+    any file in files_in(layout, variant) { layout.matrices[file].includes.has(entry) }
+  }
+
   files_in(layout, variant).flat_map(file => includes_from(layout, variant, file))
 }
 
 pub spec fn includes_from(layout: Layout, variant: Int, file: Int) -> [Entry] {
+  require 0 <= variant < layout.variants.size
+  require 0 <= file < layout.matrices.size
+  claim every entry in result { layout.matrices[file].includes.has(entry) }
+
   layout.matrices[file].includes.filter(entry => not lacks_axis(layout, variant, file, entry))
 }
 
@@ -185,23 +216,39 @@ pub spec fn is_idle(merged: Merged, file: Int) -> Bool {
 
 // The includes that are jobs of their own, in order.
 pub spec fn unfitted_in(merged: Merged) -> [Entry] {
+  claim every entry in result {
+    any file in files_in_any(merged.layout) { unfitted_of(merged, file).has(entry) }
+  }
+
   files_in_any(merged.layout).flat_map(file => unfitted_of(merged, file))
 }
 
 pub spec fn unfitted_of(merged: Merged, file: Int) -> [Entry] {
+  require 0 <= file < merged.layout.matrices.size
+  claim every entry in result { merged.layout.matrices[file].includes.has(entry) }
+
   if is_idle(merged, file) { return [] }
   merged.layout.matrices[file].includes.filter(entry => fits_nothing(merged, file, entry))
 }
 
-// Each combination of each variant is a job, unless it's excluded.
-pub spec fn has_each_combination(jobs: [Job], merged: Merged) -> Bool {
-  every variant in 0..merged.axes.size {
-    every wanted: List<Setting> {
-      if is_wanted_in(merged, variant, wanted) {
-        any job in jobs { is_job_in(merged, variant, wanted, job) }
-      }
+// The job is one of the combinations that have to run in the variant.
+pub spec fn is_job_of_variant(merged: Merged, variant: Int, job: Job) -> Bool {
+  any wanted: List<Setting> {
+    is_wanted_in(merged, variant, wanted) and is_job_in(merged, variant, wanted, job)
+  }
+}
+
+pub spec fn runs_all_of(jobs: [Job], merged: Merged, variant: Int) -> Bool {
+  every wanted: List<Setting> {
+    if is_wanted_in(merged, variant, wanted) {
+      any job in jobs { is_job_in(merged, variant, wanted, job) }
     }
   }
+}
+
+// Each combination of each variant is a job, unless it's excluded.
+pub spec fn has_each_combination(jobs: [Job], merged: Merged) -> Bool {
+  every variant in 0..merged.axes.size { runs_all_of(jobs, merged, variant) }
 }
 
 // Each include that fits no combination is a job.
@@ -214,11 +261,8 @@ pub spec fn has_each_unfitted_include(jobs: [Job], merged: Merged) -> Bool {
 // Each job is one of those two kinds.
 pub spec fn has_no_other_jobs(jobs: [Job], merged: Merged) -> Bool {
   every job in jobs {
-    (any variant in 0..merged.axes.size {
-      any wanted: List<Setting> {
-        is_wanted_in(merged, variant, wanted) and is_job_in(merged, variant, wanted, job)
-      }
-    }) or any entry in unfitted_in(merged) { is_job_of_entry(job, entry) }
+    (any variant in 0..merged.axes.size { is_job_of_variant(merged, variant, job) })
+      or any entry in unfitted_in(merged) { is_job_of_entry(job, entry) }
   }
 }
 
@@ -242,6 +286,40 @@ pub spec fn is_in_variant(job: Job, file: Text?) -> Bool {
   job.kind is :combination and job.variant == file
 }
 
+// No combination comes after one of a later variant.
+pub spec fn come_by_variant(jobs: [Job], merged: Merged) -> Bool {
+  variants = merged.layout.variants
+  every later in 0..variants.size {
+    every earlier in 0..later {
+      every i in 0..jobs.size {
+        every j in 0..i {
+          not (is_in_variant(jobs[j], variants[later].file)
+            and is_in_variant(jobs[i], variants[earlier].file))
+        }
+      }
+    }
+  }
+}
+
+// Whatever merging and fitting do, a combination has only values that its variant's files give.
+pub spec fn keeps_variants_apart(jobs: [Job], layout: Layout) -> Bool {
+  every job in jobs {
+    every variant, each in layout.variants {
+      if is_in_variant(job, each.file) {
+        every setting in job.settings { is_written_in(layout, variant, setting) }
+      }
+    }
+  }
+}
+
+// One of the variant's files has this key and value, just where the setting says.
+pub spec fn is_written_in(layout: Layout, variant: Int, setting: Setting) -> Bool {
+  any file in files_in(layout, variant) {
+    (any axis in layout.matrices[file].axes { is_from_axis(setting, axis) })
+      or any entry in layout.matrices[file].includes { is_from_entry(setting, entry) }
+  }
+}
+
 // Whatever "fits" means, no include is silently dropped, unless its file is idle.
 pub spec fn loses_no_include(jobs: [Job], merged: Merged) -> Bool {
   every file in files_in_any(merged.layout) {
@@ -258,6 +336,8 @@ pub spec fn are_jobs_of(jobs: [Job], merged: Merged) -> Bool {
     and ends_with_own_jobs(jobs, merged)
     and loses_no_include(jobs, merged)
     and repeats_no_combination(jobs, merged)
+    and come_by_variant(jobs, merged)
+    and keeps_variants_apart(jobs, merged.layout)
 }
 
 // The combinations are followed by one job for each include that fits nothing, in their order.

@@ -13,24 +13,91 @@ pub fn lay_out(take files: Files) -> Layout fails Problem {
   // Only imports are followed. A variant may import a shared file, which mustn't move that file.
   shared_files = imported_from(files, 0)
   shared_set = Set.of(shared_files)
-  for file in shared_files {
+  listed = listed_variants(files, shared_files, shared_set)
+  var variants = List<Variant>()
+  for at, file in listed {
+    invariant variants.size == at and every i in 0..at {
+      is_variant_of(variants[i], listed[i], shared_files, files)
+        and has_good_files(variants[i], shared_files, files)
+    }
+
+    variants.push(variant_of(files, file, shared_files, shared_set))
+  }
+
+  prove variants.all_distinct(variant => variant.file)
+  prove every file in listed {
+    any variant in variants { variant.file == files.paths[file] }
+  }
+
+  prove are_variants_of(variants, shared_files, files)
+  prove if listed.size > 0 { is_listed(listed[0], shared_files, files) }
+  prove variants.is_empty() == shared_files.all(file => files.variants[file].is_empty())
+  if variants.is_empty() { variants.push(Variant { file: none, own: [] }) }
+  Layout.new(files.matrices, shared_files, variants)
+}
+
+// Returns the files that the shared ones list as variants, each in its first place.
+fn listed_variants(files: Files, shared_files: [Int], shared_set: Set<Int>) -> List<Int>
+    fails Problem {
+  proved require are_numbered(files) and are_shared(shared_files, shared_set, files)
+  claim if fails Problem(problem) { names_bad_variant(problem, files) }
+  claim if succeeds {
+    result.all_distinct(file => file)
+      and (every listed in result {
+        0 <= listed < files.paths.size
+          and is_listed(listed, shared_files, files)
+          and not shared_files.has(listed)
+      })
+      and every file in shared_files {
+        every listed in files.variants[file] { result.has(listed) }
+      }
+  }
+
+  for at, file in shared_files {
+    invariant every earlier in shared_files[..at] {
+      every listed in files.variants[earlier] { not shared_files.has(listed) }
+    }
+
     if files.variants[file].first_where(listed => shared_set.has(listed)) is some(listed) {
       fail Problem.shared_variant(variant: files.paths[listed], listed_by: files.paths[file])
     }
   }
 
-  var variants = List<Variant>()
-  for listed in Set.of(shared_files.flat_map(file => files.variants[file])).keys() {
-    own = imported_from(files, listed).filter(file => not shared_set.has(file))
-    if own.first_where(file => not files.variants[file].is_empty()) is some(file) {
-      fail Problem.nested_variants(files.paths[file])
-    }
+  Set.of(shared_files.flat_map(file => files.variants[file])).keys()
+}
 
-    variants.push(Variant { file: files.paths[listed], own })
+fn variant_of(files: Files, listed: Int, shared_files: [Int], shared_set: Set<Int>) -> Variant
+    fails Problem {
+  proved require are_numbered(files)
+    and not has_cycle(files.imports)
+    and are_shared(shared_files, shared_set, files)
+  proved require 0 <= listed < files.paths.size and is_listed(listed, shared_files, files)
+  claim if fails Problem(problem) { names_bad_variant(problem, files) }
+  claim if succeeds {
+    is_variant_of(result, listed, shared_files, files)
+      and has_good_files(result, shared_files, files)
   }
 
-  if variants.is_empty() { variants.push(Variant { file: none, own: [] }) }
-  Layout.new(files.matrices, shared_files, variants)
+  order = imported_from(files, listed)
+  own = order.filter(file => not shared_set.has(file))
+  prove own == order.filter(file => not shared_files.has(file))
+  if own.first_where(file => not files.variants[file].is_empty()) is some(file) {
+    prove order.has(file) and is_own(file, shared_files, files)
+    fail Problem.nested_variants(files.paths[file])
+  }
+
+  Variant { file: files.paths[listed], own }
+}
+
+spec fn are_shared(shared_files: [Int], shared_set: Set<Int>, files: Files) -> Bool {
+  is_merge_order(shared_files, files.imports, 0)
+    and every file: Int { shared_set.has(file) == shared_files.has(file) }
+}
+
+spec fn has_good_files(variant: Variant, shared_files: [Int], files: Files) -> Bool {
+  every file in variant.own {
+    0 <= file < files.paths.size and not shared_files.has(file) and files.variants[file].is_empty()
+  }
 }
 
 // Returns `start` and all that it leads to by imports, in merge order.
@@ -39,7 +106,10 @@ fn imported_from(files: Files, start: Int) -> List<Int> {
   proved require 0 <= start < files.paths.size
   claim is_merge_order(result, files.imports, start)
 
-  import_order.merge_order(files.imports, start) catch _ { panic("cycles were refused") }
+  import_order.merge_order(files.imports, start) catch _ {
+    prove false  // So the panic is never reached.
+    panic("cycles were refused")
+  }
 }
 
 // The variants are just those that the shared files list, and no own file lists any.

@@ -1,0 +1,209 @@
+// The terms and lemmas that the proofs in expansion.stet use.
+
+part of expansion
+
+// The combinations are just those that have to run in the variant, each once.
+spec fn are_remaining(remaining: [Combination], merged: Merged, variant: Int) -> Bool {
+  all_differ(remaining)
+    and (every each in remaining { is_wanted_in(merged, variant, each) })
+    and every wanted: Combination {
+      if is_wanted_in(merged, variant, wanted) { remaining.has(wanted) }
+    }
+}
+
+spec fn are_all_remaining(remaining: [List<Combination>], merged: Merged) -> Bool {
+  remaining.size == merged.axes.size
+    and every variant in 0..remaining.size { are_remaining(remaining[variant], merged, variant) }
+}
+
+// Of the keys that the file's includes name, the set has just those that are axes for them.
+spec fn are_axis_keys(keys: Set<Text>, merged: Merged, file: Int) -> Bool {
+  every entry in merged.layout.matrices[file].includes {
+    every key, _ in entry.values { keys.has(key) == is_axis_for(merged.layout, file, key) }
+  }
+}
+
+spec fn are_all_axis_keys(keys: [Set<Text>], merged: Merged) -> Bool {
+  keys.size == merged.layout.matrices.size and every file in 0..keys.size {
+    if files_in_any(merged.layout).has(file) { are_axis_keys(keys[file], merged, file) }
+  }
+}
+
+// The jobs are the combinations of the first `count` variants.
+spec fn are_combination_jobs(jobs: [Job], merged: Merged, count: Int) -> Bool {
+  (every variant in 0..count { runs_all_of(jobs, merged, variant) })
+    and (every job in jobs {
+      any variant in 0..count { is_job_of_variant(merged, variant, job) }
+    })
+    and repeats_no_combination(jobs, merged)
+    and come_by_variant(jobs, merged)
+}
+
+spec fn are_own_jobs(jobs: [Job], merged: Merged) -> Bool {
+  jobs.size == unfitted_in(merged).size
+    and every i in 0..jobs.size { is_job_of_entry(jobs[i], unfitted_in(merged)[i]) }
+}
+
+proof fn one_more_variant(
+  merged: Merged,
+  variant: Int,
+  remaining: [Combination],
+  before: [Job],
+  added: [Job],
+  jobs: [Job],
+) {
+  require 0 <= variant < merged.axes.size, are_remaining(remaining, merged, variant)
+  require are_combination_jobs(before, merged, variant), jobs == before + added
+  require added.size == remaining.size,
+    every i in 0..added.size { is_job_in(merged, variant, remaining[i], added[i]) }
+  claim are_combination_jobs(jobs, merged, variant + 1)
+
+  prove every i in 0..added.size { is_job_of_variant(merged, variant, added[i]) }
+  prove runs_all_of(added, merged, variant)
+  prove runs_all_of(jobs, merged, variant)
+  prove every earlier in 0..variant { runs_all_of(jobs, merged, earlier) }
+  prove every job in jobs {
+    any each in 0..variant + 1 { is_job_of_variant(merged, each, job) }
+  }
+
+  prove every i in 0..jobs.size {
+    every each in 0..merged.axes.size {
+      if is_in_variant(jobs[i], merged.layout.variants[each].file) {
+        if i < before.size { each < variant } else { each == variant }
+      }
+    }
+  }
+
+  prove every i in 0..added.size {
+    added[i].settings.first_items(merged.axes[variant].size) == remaining[i]
+  }
+
+  prove repeats_no_combination(added, merged)
+  prove repeats_no_combination(jobs, merged)
+  prove come_by_variant(jobs, merged)
+}
+
+proof fn joined_jobs(merged: Merged, first: [Job], own: [Job], jobs: [Job]) {
+  require are_combination_jobs(first, merged, merged.axes.size), are_own_jobs(own, merged)
+  require jobs == first + own
+  claim has_each_combination(jobs, merged)
+  claim has_each_unfitted_include(jobs, merged)
+  claim has_no_other_jobs(jobs, merged)
+  claim ends_with_own_jobs(jobs, merged)
+  claim repeats_no_combination(jobs, merged)
+  claim come_by_variant(jobs, merged)
+
+  prove every i in 0..jobs.size {
+    if i < first.size {
+      jobs[i] == first[i] and jobs[i].kind is :combination
+    } else {
+      is_job_of_entry(jobs[i], unfitted_in(merged)[i - first.size])
+    }
+  }
+
+  prove every i in 0..own.size {
+    is_job_of_entry(jobs[first.size + i], unfitted_in(merged)[i])
+  }
+}
+
+proof fn no_include_is_lost(merged: Merged, jobs: [Job]) {
+  require has_each_combination(jobs, merged), has_each_unfitted_include(jobs, merged)
+  claim loses_no_include(jobs, merged)
+
+  prove every file in files_in_any(merged.layout) {
+    is_idle(merged, file) or every entry in merged.layout.matrices[file].includes {
+      any job in jobs { job.includes.has(entry.place) }
+    }
+  } by {
+    prove every entry in merged.layout.matrices[file].includes {
+      if not is_idle(merged, file) {
+        any job in jobs { job.includes.has(entry.place) }
+      }
+    } by {
+      include_is_kept(merged, jobs, file, entry)
+    }
+  }
+}
+
+proof fn include_is_kept(merged: Merged, jobs: [Job], file: Int, entry: Entry) {
+  require has_each_combination(jobs, merged), has_each_unfitted_include(jobs, merged)
+  require files_in_any(merged.layout).has(file), not is_idle(merged, file)
+  require merged.layout.matrices[file].includes.has(entry)
+  claim any job in jobs { job.includes.has(entry.place) }
+
+  if fits_nothing(merged, file, entry) {
+    prove unfitted_of(merged, file).has(entry)
+    prove unfitted_in(merged).has(entry)
+  } else {
+    prove every variant in 0..merged.axes.size {
+      every wanted: Combination {
+        if applies_to(merged.layout, file, variant)
+            and not lacks_axis(merged.layout, variant, file, entry)
+            and is_wanted_in(merged, variant, wanted)
+            and not would_overwrite(entry, wanted) {
+          any job in jobs { job.includes.has(entry.place) }
+        }
+      }
+    } by {
+      prove files_in(merged.layout, variant).has(file)
+      prove includes_from(merged.layout, variant, file).has(entry)
+      prove includes_in(merged.layout, variant).has(entry)
+      prove fitting(includes_in(merged.layout, variant), wanted).has(entry)
+      prove any job in jobs { is_job_in(merged, variant, wanted, job) }
+    }
+  }
+}
+
+proof fn jobs_are_sound(merged: Merged, jobs: [Job]) {
+  require has_no_other_jobs(jobs, merged)
+  claim keeps_variants_apart(jobs, merged.layout)
+  claim every job in jobs { has_each_key_once(job.settings) }
+
+  prove every job in jobs {
+    every variant in 0..merged.axes.size {
+      if is_job_of_variant(merged, variant, job) { is_sound(merged, variant, job) }
+    }
+  } by {
+    prove every wanted: Combination {
+      if is_wanted_in(merged, variant, wanted) and is_job_in(merged, variant, wanted, job) {
+        is_sound(merged, variant, job)
+      }
+    } by {
+      job_is_sound(merged, variant, wanted, job)
+    }
+  }
+}
+
+spec fn is_sound(merged: Merged, variant: Int, job: Job) -> Bool {
+  has_each_key_once(job.settings)
+    and every setting in job.settings { is_written_in(merged.layout, variant, setting) }
+}
+
+proof fn job_is_sound(merged: Merged, variant: Int, wanted: [Setting], job: Job) {
+  require 0 <= variant < merged.axes.size
+  require is_wanted_in(merged, variant, wanted), is_job_in(merged, variant, wanted, job)
+  claim is_sound(merged, variant, job)
+
+  prove has_each_key_once(wanted)
+  prove has_each_key_once(job.settings)
+  prove every i in 0..wanted.size { is_written_in(merged.layout, variant, wanted[i]) } by {
+    prove is_from_axis(wanted[i], merged.axes[variant][i])
+    prove any axis in axes_in(merged.layout, variant) { is_from_axis(wanted[i], axis) }
+  }
+
+  prove every entry in includes_in(merged.layout, variant) {
+    any file in files_in(merged.layout, variant) {
+      merged.layout.matrices[file].includes.has(entry)
+    }
+  }
+
+  prove every setting in job.settings[wanted.size..] {
+    is_written_in(merged.layout, variant, setting)
+  } by {
+    prove any entry in fitting(includes_in(merged.layout, variant), wanted) {
+      is_from_entry(setting, entry)
+    }
+
+    prove any entry in includes_in(merged.layout, variant) { is_from_entry(setting, entry) }
+  }
+}
