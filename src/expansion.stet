@@ -8,13 +8,13 @@ import ./layout { applies_to }
 import ./matrix { Entry }
 import ./merging { Merged }
 import ./rules {
-  all_differ, are_extras, axes_in, is_from_axis, is_from_entry, is_written_in, come_by_variant,
-  ends_with_own_jobs, exclusions_in, files_in, files_in_any, fits_nothing, fitting,
-  has_each_combination, has_each_key_once, has_each_unfitted_include, has_key, has_no_other_jobs,
-  includes_from, includes_in, is_axis_for, is_from_last, is_idle, is_in_variant, is_job_in,
+  all_differ, are_extras, axes_in, come_by_variant, ends_with_own_jobs, exclusions_in, files_in,
+  files_in_any, fits_nothing, fitting, has_each_combination, has_each_key_once,
+  has_each_unfitted_include, has_key, has_no_other_jobs, includes_from, includes_in, is_axis_for,
+  is_from_axis, is_from_entry, is_from_last, is_idle, is_in_variant, is_job_in,
   is_job_of_combination, is_job_of_entry, is_job_of_variant, is_switched_off, is_wanted_in,
-  keeps_variants_apart, lacks_axis, loses_no_include, repeats_no_combination, runs_all_of,
-  unfitted_in, unfitted_of, would_overwrite,
+  is_written_in, keeps_variants_apart, lacks_axis, loses_no_include, repeats_no_combination,
+  runs_all_of, unfitted_in, unfitted_of, would_overwrite,
 }
 
 // Returns a job for each combination, variant by variant, and then one for each include that fits
@@ -34,7 +34,6 @@ pub fn jobs_of(merged: Merged) -> List<Job> {
   axis_keys = List.filled_by(merged.layout.matrices.size, file => axis_keys_of(merged, file))
   var jobs = combination_jobs(merged, remaining, axis_keys)
   own = own_jobs(merged, remaining, axis_keys)
-  proof joined_jobs(merged, jobs, own, jobs + own)
   jobs.append(own)
   proof no_include_is_lost(merged, jobs)
   proof jobs_are_sound(merged, jobs)
@@ -46,7 +45,6 @@ fn remaining_in(merged: Merged, variant: Int) -> List<Combination> {
 
   layout = merged.layout
   exclusions = layout.files_of(variant).flat_map(file => layout.matrices[file].exclusions)
-  prove identical(exclusions, exclusions_in(layout, variant))
   combinations.remaining(merged.axes[variant], exclusions)
 }
 
@@ -87,12 +85,12 @@ fn combination_jobs(
 
   var jobs = List<Job>()
   for variant in 0..merged.axes.size {
+    // The jobs so far are just those of the earlier variants.
     invariant are_combination_jobs(jobs, merged, variant)
 
     includes = includes_for(merged, variant, axis_keys)
     file = merged.layout.variants[variant].file
     added = remaining[variant].map(combination => extended(combination, includes, file))
-    prove every i in 0..added.size { is_job_in(merged, variant, remaining[variant][i], added[i]) }
     proof one_more_variant(merged, variant, remaining[variant], jobs, added, jobs + added)
     jobs.append(added)
   }
@@ -142,7 +140,6 @@ fn own_jobs(merged: Merged, remaining: [List<Combination>], axis_keys: [Set<Text
     unfitted.append(unfitted_includes(merged, remaining, file, axis_keys[file]))
   }
 
-  prove identical(unfitted, unfitted_in(merged))
   unfitted.map(entry => standalone(entry))
 }
 

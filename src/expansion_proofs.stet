@@ -58,13 +58,7 @@ proof fn one_more_variant(
     every i in 0..added.size { is_job_in(merged, variant, remaining[i], added[i]) }
   claim are_combination_jobs(jobs, merged, variant + 1)
 
-  prove every i in 0..added.size { is_job_of_variant(merged, variant, added[i]) }
   prove runs_all_of(added, merged, variant)
-  prove runs_all_of(jobs, merged, variant)
-  prove every earlier in 0..variant { runs_all_of(jobs, merged, earlier) }
-  prove every job in jobs {
-    any each in 0..variant + 1 { is_job_of_variant(merged, each, job) }
-  }
 
   prove every i in 0..jobs.size {
     every each in 0..merged.axes.size {
@@ -81,29 +75,6 @@ proof fn one_more_variant(
   prove repeats_no_combination(added, merged)
   prove repeats_no_combination(jobs, merged)
   prove come_by_variant(jobs, merged)
-}
-
-proof fn joined_jobs(merged: Merged, first: [Job], own: [Job], jobs: [Job]) {
-  require are_combination_jobs(first, merged, merged.axes.size), are_own_jobs(own, merged)
-  require jobs == first + own
-  claim has_each_combination(jobs, merged)
-  claim has_each_unfitted_include(jobs, merged)
-  claim has_no_other_jobs(jobs, merged)
-  claim ends_with_own_jobs(jobs, merged)
-  claim repeats_no_combination(jobs, merged)
-  claim come_by_variant(jobs, merged)
-
-  prove every i in 0..jobs.size {
-    if i < first.size {
-      jobs[i] == first[i] and jobs[i].kind is :combination
-    } else {
-      is_job_of_entry(jobs[i], unfitted_in(merged)[i - first.size])
-    }
-  }
-
-  prove every i in 0..own.size {
-    is_job_of_entry(jobs[first.size + i], unfitted_in(merged)[i])
-  }
 }
 
 proof fn no_include_is_lost(merged: Merged, jobs: [Job]) {

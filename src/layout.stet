@@ -51,16 +51,7 @@ fn add_owner(edit owners: List<List<Int>>, variant: Int, files: [Int]) {
     }
   }
 
-  for at, added in files {
-    invariant owners.size == old owners.size and every file in 0..owners.size {
-      every each: Int {
-        owners[file].has(each)
-          == ((old owners)[file].has(each) or (each == variant and files[..at].has(file)))
-      }
-    }
-
-    owners[added].push(variant)
-  }
+  for added in files { owners[added].push(variant) }
 }
 
 // The files of a variant's matrix, in merge order.

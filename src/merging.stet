@@ -4,8 +4,8 @@ import ./layout { Layout, applies_to }
 import ./matrix { Axis, AxisValue }
 import ./problem { Problem }
 import ./rules {
-  are_merged, credits_the_first, excludes_unknown_axis, has_just_the_names, has_just_the_values,
-  has_no_repeats, files_in_any, is_axis_for, is_axis_in, is_from_first, names_unknown_axis,
+  are_merged, credits_the_first, excludes_unknown_axis, files_in_any, has_just_the_names,
+  has_just_the_values, has_no_repeats, is_axis_for, is_axis_in, is_from_first, names_unknown_axis,
 }
 
 // The files, and the axes of each variant. Entries stay in their files, since a shared one would

@@ -24,14 +24,12 @@ pub fn lay_out(take files: Files) -> Layout fails Problem {
     variants.push(variant_of(files, file, shared_files, shared_set))
   }
 
-  prove variants.all_distinct(variant => variant.file)
   prove every file in listed {
     any variant in variants { variant.file == files.paths[file] }
   }
 
   prove are_variants_of(variants, shared_files, files)
   prove if listed.size > 0 { is_listed(listed[0], shared_files, files) }
-  prove variants.is_empty() == shared_files.all(file => files.variants[file].is_empty())
   if variants.is_empty() { variants.push(Variant { file: none, own: [] }) }
   Layout.new(files.matrices, shared_files, variants)
 }
@@ -80,7 +78,6 @@ fn variant_of(files: Files, listed: Int, shared_files: [Int], shared_set: Set<In
 
   order = imported_from(files, listed)
   own = order.filter(file => not shared_set.has(file))
-  prove own == order.filter(file => not shared_files.has(file))
   if own.first_where(file => not files.variants[file].is_empty()) is some(file) {
     prove order.has(file) and is_own(file, shared_files, files)
     fail Problem.nested_variants(files.paths[file])
