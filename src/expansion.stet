@@ -11,7 +11,7 @@ import ./rules {
   all_differ, are_extras, axes_in, come_by_variant, ends_with_own_jobs, exclusions_in, files_in,
   files_in_any, fits_nothing, fitting, has_each_combination, has_each_key_once,
   has_each_unfitted_include, has_key, has_no_other_jobs, includes_from, includes_in, is_axis_for,
-  is_from_axis, is_from_entry, is_from_last, is_idle, is_in_variant, is_job_in,
+  is_axis_in, is_from_axis, is_from_entry, is_from_last, is_idle, is_in_variant, is_job_in,
   is_job_of_combination, is_job_of_entry, is_job_of_variant, is_switched_off, is_wanted_in,
   is_written_in, keeps_variants_apart, lacks_axis, loses_no_include, repeats_no_combination,
   runs_all_of, unfitted_in, unfitted_of, would_overwrite,
@@ -48,11 +48,13 @@ fn remaining_in(merged: Merged, variant: Int) -> List<Combination> {
   combinations.remaining(merged.axes[variant], exclusions)
 }
 
-// Returns the keys of the file's includes that are an axis in any variant that they apply to.
+// Returns the keys that a variant has to have as axes, if the file's includes name them. They're
+// those that are an axis in any variant with the file, but a lone variant can't lack one.
 fn axis_keys_of(merged: Merged, file: Int) -> Set<Text> {
   claim if files_in_any(merged.layout).has(file) { are_axis_keys(result, merged, file) }
 
   variants = merged.layout.variants_with(file)
+  if variants.size == 1 { return Set() }
   var keys = Set.of(merged.layout.matrices[file].includes.flat_map(entry => entry.values.keys()))
   prove every entry in merged.layout.matrices[file].includes {
     every key, _ in entry.values { keys.has(key) }
@@ -67,7 +69,9 @@ fn axis_keys_of(merged: Merged, file: Int) -> Set<Text> {
 fn has_axes_for(merged: Merged, variant: Int, entry: Entry, axis_keys: Set<Text>) -> Bool {
   proved require 0 <= variant < merged.axes.size
   claim every file in 0..merged.layout.matrices.size {
-    if are_axis_keys(axis_keys, merged, file) and merged.layout.matrices[file].includes.has(entry) {
+    if are_axis_keys(axis_keys, merged, file)
+        and applies_to(merged.layout, file, variant)
+        and merged.layout.matrices[file].includes.has(entry) {
       result == not lacks_axis(merged.layout, variant, file, entry)
     }
   }
@@ -119,7 +123,7 @@ fn includes_for(merged: Merged, variant: Int, axis_keys: [Set<Text>]) -> List<En
 
 fn includes_of(merged: Merged, variant: Int, file: Int, axis_keys: Set<Text>) -> List<Entry> {
   proved require 0 <= variant < merged.axes.size
-  claim if are_axis_keys(axis_keys, merged, file) {
+  claim if are_axis_keys(axis_keys, merged, file) and applies_to(merged.layout, file, variant) {
     identical(result, includes_from(merged.layout, variant, file))
   }
 

@@ -16,10 +16,18 @@ spec fn are_all_remaining(remaining: [List<Combination>], merged: Merged) -> Boo
     and every variant in 0..remaining.size { are_remaining(remaining[variant], merged, variant) }
 }
 
-// Of the keys that the file's includes name, the set has just those that are axes for them.
+// Of the keys that the file's includes name, the set has only axes, and each that a variant lacks.
 spec fn are_axis_keys(keys: Set<Text>, merged: Merged, file: Int) -> Bool {
   every entry in merged.layout.matrices[file].includes {
-    every key, _ in entry.values { keys.has(key) == is_axis_for(merged.layout, file, key) }
+    every key, _ in entry.values {
+      if keys.has(key) {
+        is_axis_for(merged.layout, file, key)
+      } else {
+        not is_axis_for(merged.layout, file, key) or every variant in 0..merged.axes.size {
+          if applies_to(merged.layout, file, variant) { is_axis_in(merged.layout, variant, key) }
+        }
+      }
+    }
   }
 }
 
