@@ -1,5 +1,5 @@
 # Matrix Include Merger
-A library for a job runner written in Rust. Given a project folder and a top-level file, it follows the file's imports, expands the job matrix, and says of each job which axis values and includes produced it.
+A library for a job runner written in Rust. Given a project folder and a top-level file, it follows the file's imports and variants, expands the job matrix, and says of each job which axis values and includes produced it.
 
 ## Try it
 Build the crate, and run the small caller in hosts/rust on the example project:
@@ -20,7 +20,7 @@ It lists four jobs. These are the last two:
       compiler=clang from include[1] in matrix.json
 
 ## Matrix files
-A file is JSON, and may have comments. Each of its four parts is optional.
+A file is JSON, and may have comments. Each of its five parts is optional. Four are shown here, and `variants` is described below.
 
 ```jsonc
 {
@@ -34,6 +34,27 @@ A file is JSON, and may have comments. Each of its four parts is optional.
 1. The files are merged, each once, and each after those that it imports. An axis that's in several files has the values of them all.
 2. An exclusion removes the combinations that have all of its values.
 3. An include *fits* a combination if it would change none of its axis values. It adds its other keys to each one that it fits, and a later include overrides an earlier one's. If it fits none, it's a job of its own.
+
+## Variants
+Imports cross every fragment's axes with every other's. To expand fragments side by side instead, list them as `variants`, relative to the file as imports are. examples/systems has one for each system:
+
+```jsonc
+{
+  "variants": ["ci/linux.json", "ci/mac.json", "ci/win.json"],
+  "axes": {"build": ["debug", "release"]},
+  "include": [{"timeout": 30}]
+}
+```
+
+Run the caller on `examples/systems matrix.json`, and it lists nine jobs. The last begins:
+
+    build=release os=windows toolset=v143 timeout=60 shell=pwsh
+      a combination of the axes, in variant ci/win.json
+
+1. The top-level file and all that it imports are *shared*. A variant's *own files* are the listed file and all that it imports, less the shared ones. Each variant is a matrix of the shared files and then its own.
+2. An exclusion or include applies to each variant that has its file. If one of its keys is an axis in any of those, it leaves alone the ones that lack that axis.
+3. An include is a job of its own if it fits nothing in any of its variants. But if it's in an own file, and each of its variants has axes and has all its combinations excluded, it makes no job. So excluding `os: windows` *switches off* ci/win.json, with its includes.
+4. A variant can't also be a shared file, and an own file can't list variants.
 
 ## From Rust
 Add `stet_matrix_merger = { path = "dist/rust" }` to your dependencies. The future runs on any executor, or on `stet::block_on`.
@@ -50,27 +71,31 @@ async fn show_jobs() -> Result<(), Box<dyn std::error::Error>> {
 }
 ```
 
-A job's `kind`, `settings` and `includes` hold what `explain` prints. A bad matrix is a `stet::Error::Failed(Problem)`, such as `Problem::ImportCycle(files)`.
+A job's `kind`, `variant`, `settings` and `includes` hold what `explain` prints. `variant` is `None` for a job of its own, and in a project without variants. A bad matrix is a `stet::Error::Failed(Problem)`, such as `Problem::ImportCycle(files)`, `Problem::SharedVariant { variant, listed_by }` or `Problem::NestedVariants(file)`.
 
-**Set a memory limit, as above.** The library has no limit on jobs, and a few lines of axes can ask for more than the machine holds. 100,000 jobs of five axes take about half a second and 275 MB, or 6 seconds with 1,000 exclusions and 1,000 includes. The limit doesn't bound time, which grows with the combinations times the exclusions and includes. Even a few jobs can reach the limit, if most combinations are only ruled out by two or more late axes together. List such axes first.
+**Set a memory limit, as above.** The library has no limit on jobs, and a few lines of axes can ask for more than the machine holds. 100,000 jobs of five axes take about half a second and 275 MB, or 6 seconds with 1,000 exclusions and 1,000 includes. The limit doesn't bound time, which grows with the combinations times the exclusions and includes. Even a few jobs can reach the limit, if most combinations are only ruled out by two or more late axes together. List such axes first. Each variant goes through the shared entries again, and 10,000 variants of ten jobs each take about a second.
 
 **The call blocks the thread that polls it,** both as it reads the files and as it lists the jobs. So a timeout around the future can't stop it. If that thread has other work, make the call on another, as with Tokio's `spawn_blocking` and `stet::block_on`.
 
 ## What's proved
-These hold for any files, and the claims on `expand` join them up. They're about calls that return, so not one that runs out of memory.
+These hold for any files, and the claims on `expand` join them up. They're about calls that return, so not one that runs out of memory. A project without variants counts here as one variant, with no file.
 
-Imports:
-- The files that are merged are just those that the top-level file leads to. Each is merged once, after those that it imports.
-- Once the files are read, they're refused for a cycle exactly when they have one. Each file that's named imports the next, the last imports the first, and none is named twice.
+Imports and variants:
+- The shared files are just those that the top-level file leads to by imports. Each is merged once, after those that it imports.
+- The variants are just the files that the shared ones list, each once. A variant's own files are just those that its file leads to by imports, less the shared ones. Each is merged once, after the shared files and those that it imports.
+- Once the files are read, they're refused for a cycle exactly when they have one, through imports, variants or both. Each file that's named imports or lists the next, the last does so to the first, and none is named twice.
+- A variant that's also shared, or an own file that lists variants, is never accepted. The files that such a refusal names really have that fault.
 
 Merging:
-- Merging keeps every axis value, exclusion and include, and makes up no axis, value or entry. A value that's listed again is credited to the first file that lists it.
-- If the files can be read and parsed, and have no cycle, they're refused exactly when an exclusion names a key that isn't an axis.
+- A variant has every axis value that its files list, and no other axis or value. A value that's listed again is credited to the first file that lists it.
+- If the files can be read and parsed, and have none of the faults above, they're refused exactly when an exclusion names a key that's an axis in none of its variants.
 
 Jobs:
-- Every combination that isn't excluded is a job, exactly once, with its axis values unchanged.
-- Such a job has the extra keys of just the includes that fit it, each with the last one's value.
-- Each include that fits no remaining combination makes exactly one job. Those follow the combinations, in the order of their includes, and there are no other jobs. So no include is lost.
+- Every combination of every variant is a job in that variant, exactly once and with its axis values unchanged, unless an exclusion in the variant's files removes it. It names that variant's file, and the jobs come variant by variant.
+- Such a job has the extra keys of just the includes that fit it, each with the last one's value. An include fits nothing in a variant that lacks one of its axes.
+- Variants never mix. Each value in a combination is written in the shared files or in its variant's own.
+- Each include that fits no remaining combination in any of its variants makes exactly one job, with no variant, unless it's in an own file whose variants are all switched off. With that exception, no include is lost.
+- Those jobs follow the combinations. The shared files' come first, in merge order, and each file's are in the order of its includes. There are no other jobs.
 - No key is twice in a job, and `value` gives the job's value for a key, or none if it has no such key.
 - Each value names a file that lists it or the include that set it, and each job lists just the includes that fitted or made it.
 
@@ -78,13 +103,13 @@ The compiler also checks that the library writes no file, and reads contents onl
 
 ## Where the proofs stop
 They take two things as given, which are only tested:
-- **Which file a name leads to, and what it holds.** To the proofs, a file is the path that was found for it. Tests check that the path is in the caller's folder, is relative to the importer, and is the same however the name is spelled. They generate imports among eight files in four folders, with `.`, `..` and symbolic links.
+- **Which file a name leads to, and what it holds.** To the proofs, a file is the path that was found for it. Tests check that the path is in the caller's folder, is relative to the file that names it, and is the same however the name is spelled. They generate imports and variants among eight files in four folders, with `.`, `..` and symbolic links.
 - **What a file says,** and which files are malformed. Of parsing, it's only proved that each value and entry is marked with its own file, that each entry has its own index, and that no axis or entry is empty.
 
 ## What else is only tested
-- The order of the combinations and of each job's keys. Generated matrices are compared with a plain model, order included.
-- That a file's imports are merged in the order that it lists them, and which cycle is named when there are several.
-- That combinations which one later axis rules out don't fill memory, wherever that axis is.
+- The order of the variants, of the combinations in each, and of each job's keys, and which own file's includes come first among the jobs of their own. Generated projects, with and without variants, are compared with a plain model, order included.
+- That a file's imports are merged in the order that it lists them, and which problem is named when there are several.
+- That combinations which one later axis rules out don't fill memory, wherever that axis is, and that shared entries aren't held once for each variant.
 - `explain`. Its text is read back and compared with generated jobs, and with values that look like lines of an explanation.
 - The wording of refusals. Generated ones are checked to be one line that's safe to print, and their names are read back.
 - That no file outside the project folder is read. The grant enforces this at run time, on every read. Tests try `..`, absolute names and symbolic links, including one that's swapped in late. A hard link inside the folder counts as a file inside it.
