@@ -1,7 +1,9 @@
 # Notes
 
 ## Open questions
-None.
+The ticket for defaults says that every job gets each default whose key it lacks. None of its cases has a default in a variant's own file.
+1. **Should one variant's default reach another variant's combinations?** That would break rule 8, so it doesn't. `shell: pwsh` in win.json's defaults never reaches a combination of linux.json.
+2. **Which own files' defaults should a job of its own get?** It has no variant, so it has no one set of merged files. For now it gets those of the files that all of its include's variants have. So a job from linux.json gets linux.json's defaults and not win.json's, and a job from a shared file gets neither's. That job has no timeout if only those two give one, so put a default that every job needs in a shared file. The other choices are every file's defaults, which would run FreeBSD with `shell: pwsh`, or only the shared files'.
 
 ## Rules that must always hold
 1. Every combination of my axes runs, once, unless I excluded it. With variants, every combination of every variant runs once in that variant.
@@ -12,21 +14,25 @@ None.
 6. A cycle of imports, variants or both is refused, and I'm told just the files that form it.
 7. No file outside my project folder is read.
 8. Variants never mix. Each value in a variant's combination comes from the shared files or its own files, and only their exclusions can remove it.
+9. A default never replaces a value that an axis or an include gave.
+10. Defaults never add, remove or reorder jobs.
 
 ## Other rules
 - A value is a string, a number, `true` or `false`, and is compared and returned as its text. So `13` equals `"13"`, and `3.10` isn't `3.1`.
 - Combinations come first, variant by variant, with the last axis varying fastest. Axes and values are in the order that they first appear in the merged files. Jobs of their own follow, in the order of their includes: the shared files' first, then those of each variant's own files, each file in its first place.
-- A combination's keys are its axes, and then its extra keys in the order that they were first added. A job of its own has its keys in the order that they were written.
+- A combination's keys are its axes, and then its extra keys in the order that they were first added. A job of its own has its keys in the order that they were written. In both, the keys from defaults follow, in the order that they first appear among the defaults that apply to the job.
 - A value that's listed twice for an axis counts once, and is credited to the first file that lists it.
 - The shared files are the top-level file and all that it leads to by imports. Their lists of variants are joined in merge order, and a file that's listed twice counts once, in its first place.
 - A variant's own files are the listed file and all that it leads to by imports, less the shared files. Its matrix is the shared files and then its own. The shared files alone make combinations only if there are no variants. Equal combinations in two variants are two jobs.
 - An exclusion or include applies to each variant whose matrix has its file, or with no variants, to the one matrix. For that entry, a key is an axis if it's an axis in any of those, even one that's switched off. In a variant that lacks such an axis, the entry removes nothing and fits nothing.
 - A variant is switched off if it has axes, and all of its combinations are excluded.
 - An include is a job of its own only if it fits no remaining combination in any variant that it applies to. So it can bring back a value that was excluded: exclude `os: windows`, and a shared `os: windows, shell: powershell` runs by itself.
-- A job of its own has only its include's keys, and no variant. No other include extends it, no exclusion removes it, and two equal includes make two jobs.
-- A part that's `null` counts as left out, and so does an empty list of variants.
+- A job of its own has only its include's keys and its defaults, and no variant. No other include extends it, no exclusion removes it, and two equal includes make two jobs.
+- A job gets each default that applies to it and whose key it lacks, with the value from the last file merged. Defaults are filled in last, so they play no part in excluding or fitting, and they make no key an axis.
+- The defaults that apply to a combination are those of its variant's matrix. For a job of its own, they're those of the files that are in every variant that its include applies to, even one that's switched off. So the shared files always count. The files are merged as in the first of those variants.
+- A part that's `null` counts as left out, and so does an empty list of variants, or `{}` for the defaults. `[]` for the defaults is malformed.
 - With no axes there are no combinations, so each include is a job. A matrix with no jobs gives an empty list.
-- These are refused: a part that isn't one of the five, a key that's twice in one object, an axis with no values, an entry with no keys, an escape for half a surrogate pair, a variant that's also a shared file, an own file that lists variants, and an exclusion of a key that's an axis in none of its variants. An exclusion of a value that no file lists is allowed, and removes nothing. So is one whose keys are all axes, but never in the same variant.
+- These are refused: a part that isn't one of the six, a key that's twice in one object, an axis with no values, an entry with no keys, an escape for half a surrogate pair, a variant that's also a shared file, an own file that lists variants, and an exclusion of a key that's an axis in none of its variants. An exclusion of a value that no file lists is allowed, and removes nothing. So is one whose keys are all axes, but never in the same variant.
 - A variant's name is found, confined and refused as an import's is, and in the same words. So a missing variant is "imported by" the file that lists it, and a cycle through variants is a "cycle of imports".
 - The top-level file's name is relative to the project folder. An absolute name is refused, and so is a name that leaves the folder and comes back. The root of the file system can't be a project folder.
 - Symbolic links are followed while they stay in the folder. A linked file is named by where it really is, and its imports and variants are relative to that place. Two hard links to one file are two files.
