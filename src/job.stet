@@ -9,6 +9,8 @@ pub type Source =
   | axis(Text)
   // The value is from this include entry.
   | include(Place)
+  // The job lacked the key, and this file gives the default.
+  | default(Text)
 
 // One of a job's keys, with its value and where that came from.
 pub data Setting { key: Text, value: Text, source: Source }
@@ -26,7 +28,7 @@ pub data Job {
   // The file of the variant that this is a combination in. A job of its own has none, and nor does
   // any job of a project without variants.
   variant: Text? = none,
-  // Each key once. A combination's axes come first, in their order.
+  // Each key once. A combination's axes come first, in their order, and defaults come last.
   settings: List<Setting>,
   // The includes that made or fitted this job, in the order that they were applied.
   includes: List<Place>,
@@ -71,5 +73,6 @@ fn source_text(source: Source) -> Text {
   match source {
     :axis(file) => "an axis in {word(file)}"
     :include(place) => "include[{place.index}] in {word(place.file)}"
+    :default(file) => "a default in {word(file)}"
   }
 }

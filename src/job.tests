@@ -45,3 +45,12 @@ test "a job of its own says so, and odd values are quoted" {
     `  "a b"="" from include[1] in ci.json`,
   ]
 }
+
+test "a default is read as any other value is, and names its file with the usual quoting" {
+  var job = covered_job()
+  job.settings.push(Setting { key: "timeout", value: "30", source: :default("m.json") })
+  job.settings.push(Setting { key: "flags", value: "-O2 -g", source: :default("old ci.json") })
+  expect job.value("timeout") == "30"
+  expect job.explain().lines()[4..6]
+    == [`  timeout=30 from a default in m.json`, `  flags="-O2 -g" from a default in "old ci.json"`]
+}

@@ -90,6 +90,8 @@ fn reading_of(explanation: Str) -> Reading {
     reader.past(" from ")
     source: Source = if reader.skips("an axis in ") {
       :axis(reader.word())
+    } else if reader.skips("a default in ") {
+      :default(reader.word())
     } else {
       :include(reader.place())
     }
@@ -103,7 +105,13 @@ fn reading_of(explanation: Str) -> Reading {
 // An include that fits, and the keys and values that the job has from it.
 data Applied { file: Text, pairs: List<(Text, Text)> }
 
-fn expect_faithful(kind: Kind, variant: Text?, axes: [(Text, Text, Text)], includes: [Applied]) {
+fn expect_faithful(
+  kind: Kind,
+  variant: Text?,
+  axes: [(Text, Text, Text)],
+  includes: [Applied],
+  defaults: [(Text, Text, Text)],
+) {
   var settings = axes.map(((key, value, file)) => Setting { key, value, source: :axis(file) })
   var places = List<Place>(), unused = List<Place>()
   for at, include in includes {
@@ -115,6 +123,10 @@ fn expect_faithful(kind: Kind, variant: Text?, axes: [(Text, Text, Text)], inclu
     for (key, value) in include.pairs {
       settings.push(Setting { key, value, source: :include(place) })
     }
+  }
+
+  for (key, value, file) in defaults {
+    settings.push(Setting { key, value, source: :default(file) })
   }
 
   // An entry with no keys is refused, so no job is without settings.
@@ -131,8 +143,9 @@ test "an explanation says just what its job holds" (
   variant: Text?,
   axes: List<(Text, Text, Text)>,
   includes: List<Applied>,
+  defaults: List<(Text, Text, Text)>,
 ) {
-  expect_faithful(kind, if kind is :combination { variant } else { none }, axes, includes)
+  expect_faithful(kind, if kind is :combination { variant } else { none }, axes, includes, defaults)
 }
 
 test "no key, value or file name can pass for a part of the explanation, or disturb a terminal" {
@@ -154,6 +167,6 @@ test "no key, value or file name can pass for a part of the explanation, or dist
     Applied { file: odd, pairs: [] },
     Applied { file: odd, pairs: [(odd, odd)] },
   ]
-  expect_faithful(:combination, none, [(odd, odd, odd)], includes)
-  expect_faithful(:combination, odd, [(odd, odd, odd)], includes)
+  expect_faithful(:combination, none, [(odd, odd, odd)], includes, [(odd, odd, odd)])
+  expect_faithful(:combination, odd, [(odd, odd, odd)], includes, [(odd, odd, odd)])
 }
