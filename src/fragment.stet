@@ -1,7 +1,7 @@
 // Parses one file of a matrix. The top-level file is written just as a fragment is.
 
 import json
-import ./matrix { Axis, AxisValue, Entry, Matrix, Place }
+import ./matrix { Axis, AxisValue, Default, Entry, Matrix, Place }
 import ./problem { Problem }
 import ./rules { are_listed_in, are_placed_in }
 
@@ -14,6 +14,7 @@ pub fn parse(file: Str, contents: [u8]) -> Fragment fails Problem {
     are_listed_in(result.matrix.axes, file)
       and are_placed_in(result.matrix.exclusions, file)
       and are_placed_in(result.matrix.includes, file)
+      and every given in result.matrix.defaults { given.file == file }
   }
 
   {
@@ -28,7 +29,7 @@ pub fn parse(file: Str, contents: [u8]) -> Fragment fails Problem {
 
 fn read_fragment(file: Str, root: json.Node) -> Fragment {
   // A misspelled "exclude" would otherwise run the jobs that it was meant to stop.
-  root.deny_unknown_names(["import", "axes", "exclude", "include", "variants"])
+  root.deny_unknown_names(["import", "axes", "exclude", "include", "variants", "defaults"])
 
   // Every such half is read as U+FFFD, so values that differ would silently become one.
   if json.has_lone_surrogate(root.json()) {
@@ -42,6 +43,7 @@ fn read_fragment(file: Str, root: json.Node) -> Fragment {
       axes: read_axes(file, root.at("axes")),
       exclusions: read_entries(file, root.at("exclude")),
       includes: read_entries(file, root.at("include")),
+      defaults: read_defaults(file, root.at("defaults")),
     },
   }
 }
@@ -79,6 +81,11 @@ fn read_entries(file: Str, node: json.Node) -> List<Entry> {
   }
 
   entries
+}
+
+fn read_defaults(file: Str, node: json.Node) -> List<Default> {
+  if not node.has_value() { return [] }
+  node.entries().map(member => Default { key: member.name, value: read_value(member.value), file })
 }
 
 // A number is kept as it was written, so that version 3.10 doesn't become 3.1.

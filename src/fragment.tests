@@ -1,4 +1,4 @@
-import ./helpers { axis, entries }
+import ./helpers { axis, defaults_of, entries }
 
 fn refusal(contents: [u8]) -> Text {
   _ = parse("ci.json", contents) catch problem { return "{problem}" }
@@ -14,6 +14,7 @@ test "a file with every part is read in the order that it was written" {
       "axes": \{"os": ["mac", "linux"], "cc": ["gcc"]},
       "exclude": [\{"os": "mac", "cc": "gcc"}],
       "include": [\{"os": "linux", "coverage": true}, \{"retries": 2},],
+      "defaults": \{"shell": "sh", "python": 3.10, "coverage": false},
     }
     """
   expect parse("ci.json", text) == Fragment {
@@ -23,6 +24,7 @@ test "a file with every part is read in the order that it was written" {
       axes: [axis("os", "mac linux"), axis("cc", "gcc")],
       exclusions: entries(["os=mac cc=gcc"]),
       includes: entries(["os=linux coverage=true", "retries=2"]),
+      defaults: defaults_of("shell=sh python=3.10 coverage=false"),
     },
   }
 }
@@ -30,6 +32,10 @@ test "a file with every part is read in the order that it was written" {
 test "every part may be left out" {
   expect parse("ci.json", each(`{}`, `{"variants": []}`, `{"variants": null}`))
     == Fragment { imports: [], variants: [], matrix: Matrix {} }
+}
+
+test "defaults that are empty or null count as left out" {
+  expect parse("ci.json", each(`{"defaults": {}}`, `{"defaults": null}`)) == parse("ci.json", `{}`)
 }
 
 test "a number keeps its spelling" {
@@ -52,6 +58,16 @@ test "a mistake is refused, with its file and its place" {
   expect refusal(`{"variants": "win.json"}`) == "ci.json: variants must be a list"
 }
 
+test "defaults are one object, whose values are written as an include's are" {
+  not_a_value = "must be a string, a number, true or false"
+  expect refusal(each(`{"defaults": [{"timeout": 30}]}`, `{"defaults": []}`, `{"defaults": ""}`))
+    == "ci.json: defaults must be an object"
+  expect refusal(`{"defaults": {"timeout": null}}`) == "ci.json: defaults.timeout {not_a_value}"
+  expect refusal(`{"defaults": {"flags": ["-g"]}}`) == "ci.json: defaults.flags {not_a_value}"
+  expect refusal(`{"defaults": {"env": {}}}`) == "ci.json: defaults.env {not_a_value}"
+  expect refusal(`{"defaults": {"a": 1, "a": 2}}`) == "ci.json: has a duplicate key in an object"
+}
+
 test "a file that isn't one JSON object is refused" {
   expect refusal(`[]`) == "ci.json: must be an object"
   expect refusal("") == "ci.json: must be JSON, but is empty"
@@ -68,6 +84,7 @@ test "half a surrogate pair is refused, since different halves would read as the
     `{"exclude": [{"dir": "a\udc80"}]}`,
     `{"include": [{"\ude00\ud83d": 1}]}`,
     `{"import": ["\udc80.json"]}`,
+    `{"defaults": {"dir": "\udc80"}}`,
   )
   expect refusal(contents)
     == `ci.json: has an escape from \ud800 to \udfff that's only half of a character`

@@ -2,7 +2,7 @@
 
 import ./job { Setting }
 import ./layout { Layout, Variant }
-import ./matrix { Axis, AxisValue, Entry, Matrix, Place }
+import ./matrix { Axis, AxisValue, Default, Entry, Matrix, Place }
 
 // Reads "linux windows" as two values that ci.json lists.
 pub fn axis(name: Str, values: Str) -> Axis {
@@ -20,6 +20,11 @@ pub fn entries(lines: [Str]) -> List<Entry> {
 
     Entry { place: Place { file: "ci.json", index }, values }
   })
+}
+
+// Reads "timeout=30 retries=1" as two defaults that ci.json gives.
+pub fn defaults_of(line: Str) -> List<Default> {
+  entries([line])[0].values.map((key, value) => Default { key, value, file: "ci.json" })
 }
 
 // Writes settings in the form that `entries` reads.

@@ -12,4 +12,12 @@ pub data Place { file: Text, index: Size }
 // An exclusion or an include: a value for each key that it names.
 pub data Entry { place: Place, values: Map<Text, Text> }
 
-pub data Matrix { axes: List<Axis> = [], exclusions: List<Entry> = [], includes: List<Entry> = [] }
+// A value for the jobs that lack its key, and the file that gives it.
+pub data Default { key: Text, value: Text, file: Text }
+
+pub data Matrix {
+  axes: List<Axis> = [],
+  exclusions: List<Entry> = [],
+  includes: List<Entry> = [],
+  defaults: List<Default> = [],
+}
