@@ -3,6 +3,7 @@
 part expansion_proofs
 
 import ./combinations { Combination }
+import ./defaults
 import ./job { Job, Setting }
 import ./layout { applies_to }
 import ./matrix { Entry }
@@ -94,7 +95,10 @@ fn combination_jobs(
 
     includes = includes_for(merged, variant, axis_keys)
     file = merged.layout.variants[variant].file
-    added = remaining[variant].map(combination => extended(combination, includes, file))
+    variant_defaults = defaults.for_variant(merged.layout, variant)
+    added = remaining[variant].map(
+      combination => defaults.fill_in(extended(combination, includes, file), variant_defaults)
+    )
     proof one_more_variant(merged, variant, remaining[variant], jobs, added, jobs + added)
     jobs.append(added)
   }
