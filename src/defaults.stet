@@ -9,6 +9,16 @@ pub fn for_variant(layout: Layout, variant: Int) -> List<Setting> {
   merge(layout.files_of(variant).flat_map(file => layout.matrices[file].defaults))
 }
 
+// Returns the defaults for a job of its own, whose include applies to these variants. The job is in
+// none of them, so it only gets the defaults that they have in common.
+pub fn common_to(layout: Layout, variants: [Int]) -> List<Setting> {
+  first = variants.min() else panic("each file is in a variant")
+  files = layout.files_of(first).filter(
+    file => not layout.matrices[file].defaults.is_empty() and layout.is_in_all(file, variants)
+  )
+  merge(files.flat_map(file => layout.matrices[file].defaults))
+}
+
 // A key that's given again keeps its first place, and takes the later value.
 fn merge(defaults: [Default]) -> List<Setting> {
   var by_key = Map<Text, Setting>()

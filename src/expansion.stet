@@ -141,14 +141,20 @@ fn own_jobs(merged: Merged, remaining: [List<Combination>], axis_keys: [Set<Text
   claim are_own_jobs(result, merged)
 
   files = merged.layout.all_files()
-  var unfitted = List<Entry>()
-  for at, file in files {
-    invariant identical(unfitted, files[..at].flat_map(each => unfitted_of(merged, each)))
+  var jobs = List<Job>()
 
-    unfitted.append(unfitted_includes(merged, remaining, file, axis_keys[file]))
+  // Many files have the same variants, and merging again for each would take quadratic time.
+  var known_defaults = Map<List<Int>, List<Setting>>()
+  for file in files {
+    unfitted = unfitted_includes(merged, remaining, file, axis_keys[file])
+    if unfitted.is_empty() { continue }
+    variants = merged.layout.variants_with(file)
+    common =
+      known_defaults.get_or_insert_by(variants, () => defaults.common_to(merged.layout, variants))
+    jobs.append(unfitted.map(entry => defaults.fill_in(standalone(entry), common)))
   }
 
-  unfitted.map(entry => standalone(entry))
+  jobs
 }
 
 // Returns the file's includes that become jobs of their own.

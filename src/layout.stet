@@ -74,6 +74,10 @@ pub fn Layout.variants_with(self, file: Int) -> List<Int> {
   if @is_own(file) { @owners[file] } else { List.filled_by(@variants.size, variant => variant) }
 }
 
+pub fn Layout.is_in_all(self, file: Int, variants: [Int]) -> Bool {
+  not @is_own(file) or variants.all(variant => @variants[variant].own.has(file))
+}
+
 // The variant's matrix has the file.
 pub spec fn applies_to(layout: Layout, file: Int, variant: Int) -> Bool {
   0 <= variant < layout.variants.size

@@ -14,6 +14,39 @@ fn jobs() -> List<Job> { matrix_merger.expand("repo", "m.json") }
 
 fn lines() -> List<Text> { jobs().map(job => line_of(job.settings)) }
 
+test "a later file's default wins, and an include wins over both" {
+  write(
+    "m.json",
+    `{"import": ["base.json"], "axes": {"os": ["linux", "windows"]}, "defaults": {"timeout": 30}, `
+      + `"include": [{"os": "windows", "timeout": 90}, {"os": "freebsd"}]}`,
+  )
+  write("base.json", `{"defaults": {"timeout": 10, "retries": 1}}`)
+  expect lines() == [
+    "os=linux timeout=30 retries=1",
+    "os=windows timeout=90 retries=1",
+    "os=freebsd timeout=30 retries=1",
+  ]
+  expect not jobs()[1].explain().contains("a default in m.json")
+  expect jobs()[2].explain() == """
+    os=freebsd timeout=30 retries=1
+      a job of its own, since its include fits no combination
+      os=freebsd from include[1] in m.json
+      timeout=30 from a default in m.json
+      retries=1 from a default in base.json
+    """
+}
+
+test "a default that names an axis matters only to the jobs that lack it" {
+  write(
+    "m.json",
+    `{"axes": {"os": ["linux"], "cc": ["gcc", "clang"]}, `
+      + `"defaults": {"os": "linux", "cc": "gcc"}, "include": [{"cc": "gcc-15"}]}`,
+  )
+  expect lines() == ["os=linux cc=gcc", "os=linux cc=clang", "cc=gcc-15 os=linux"]
+  expect jobs()[..2].all(job => job.settings.all(setting => setting.source == :axis("m.json")))
+  expect jobs()[2].kind == :standalone
+}
+
 test "a default plays no part in fitting or excluding" {
   parts = `"axes": {"os": ["linux"]}, "defaults": {"shell": "sh"}, "include": [{"shell": "bash"}]`
   write("m.json", "\{{parts}}")
@@ -49,6 +82,15 @@ test "an empty value is still a value, so no default replaces it" {
   expect lines() == ["a= b= c="]
 }
 
+test "shared defaults reach every variant, and the jobs of their own" {
+  write("m.json", `{"variants": ["a.json", "b.json"], "defaults": {"timeout": 30}}`)
+  write("a.json", `{"axes": {"os": ["linux"]}, "include": [{"os": "alpine"}]}`)
+  write("b.json", `{"axes": {"os": ["windows"]}, "include": [{"timeout": 60}]}`)
+  expect lines() == ["os=linux timeout=30", "os=windows timeout=60", "os=alpine timeout=30"]
+  expect jobs().map(job => job.variant else "-") == ["a.json", "b.json", "-"]
+  expect jobs()[2].kind == :standalone
+}
+
 test "a variant's defaults override the shared ones, and reach no other variant" {
   write("m.json", `{"variants": ["a.json", "b.json"], "defaults": {"timeout": 30, "cc": "cl"}}`)
   write("a.json", `{"axes": {"os": ["linux"], "cc": ["gcc"]}}`)
@@ -56,4 +98,33 @@ test "a variant's defaults override the shared ones, and reach no other variant"
   expect lines() == ["os=linux cc=gcc timeout=30", "os=windows timeout=60 cc=cl shell=pwsh"]
   expect jobs()[1].settings[1..].map(setting => setting.source)
     == [:default("b.json"), :default("m.json"), :default("b.json")]
+}
+
+test "a job of its own gets the defaults that all of its include's variants have" {
+  exclusions = each(`[]`, `[{"os": "windows"}]`)
+  write(
+    "m.json",
+    `{"variants": ["linux.json", "mac.json", "win.json"], "defaults": {"timeout": 30}, `
+      + `"include": [{"os": "dos"}], "exclude": `
+      + "{exclusions}}",
+  )
+  write("unix.json", `{"defaults": {"shell": "sh"}, "include": [{"os": "bsd"}]}`)
+  write(
+    "linux.json",
+    `{"import": ["unix.json"], "axes": {"os": ["linux"]}, "defaults": {"timeout": 10}, `
+      + `"include": [{"os": "alpine"}]}`,
+  )
+  write("mac.json", `{"import": ["unix.json"], "axes": {"os": ["mac"]}, "defaults": {"sdk": 15}}`)
+  write("win.json", `{"axes": {"os": ["windows"]}, "defaults": {"shell": "pwsh"}}`)
+  expect lines().last_items(3)
+    == ["os=dos timeout=30", "os=bsd timeout=30 shell=sh", "os=alpine timeout=10 shell=sh"]
+}
+
+test "a job of its own merges the files as the first of its variants does" {
+  write("m.json", `{"variants": ["a.json", "b.json"], "include": [{"task": "lint"}]}`)
+  write("a.json", `{"import": ["x.json", "y.json"]}`)
+  write("b.json", `{"import": ["y.json", "x.json"]}`)
+  write("x.json", `{"defaults": {"x": 1, "timeout": 10}}`)
+  write("y.json", `{"defaults": {"y": 1, "timeout": 20}}`)
+  expect lines() == ["task=lint x=1 timeout=20 y=1"]
 }
