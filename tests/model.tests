@@ -18,7 +18,12 @@ type Value = Int where 0 <= it < 3
 type Row = List<(Key, Value)>
 
 // What one file says.
-data File { axes: List<(AxisKey, List<Value>)>, exclusions: List<Row>, includes: List<Row> }
+data File {
+  axes: List<(AxisKey, List<Value>)>,
+  exclusions: List<Row>,
+  includes: List<Row>,
+  defaults: Row,
+}
 
 data Include { place: Place, row: Row }
 
@@ -27,16 +32,19 @@ const names: List<Text> = ["right.json", "left.json", "top.json"]
 
 fn value_in(row: Row, key: Key) -> Value? { row.first_where(pair => pair.0 == key)?.1 }
 
-fn rows_json(rows: [Row]) -> Text {
-  objects = rows.map(row => row.map(((key, value)) => "\"k{key}\": {value}").join(", "))
-  objects.map(members => "\{{members}}").join(", ")
+fn row_json(row: Row) -> Text {
+  members = row.map(((key, value)) => "\"k{key}\": {value}")
+  "\{{members.join(", ")}}"
 }
+
+fn rows_json(rows: [Row]) -> Text { rows.map(row => row_json(row)).join(", ") }
 
 fn file_json(file: File, imports: Str, variants: Str = "") -> Text {
   axes = file.axes.map(((key, values)) => "\"k{key}\": {values}")
   """
     \{"import": [{imports}], "variants": [{variants}], "axes": \{{axes.join(", ")}},
-    "exclude": [{rows_json(file.exclusions)}], "include": [{rows_json(file.includes)}]}
+    "exclude": [{rows_json(file.exclusions)}], "include": [{rows_json(file.includes)}],
+    "defaults": {row_json(file.defaults)}}
     """
 }
 
@@ -111,6 +119,18 @@ fn own_job(include: Include) -> Job {
   Job { kind: :standalone, settings, includes: [include.place] }
 }
 
+fn with_defaults(job: Job, files: [File], file_names: [Text]) -> Job {
+  pairs = firsts(files.flat_map(file => file.defaults), pair => pair.0)
+  taken = pairs.filter_map(((key, _)) => {
+    if job.settings.any(setting => setting.key == "k{key}") { return none }
+    last = try files.find_last_where(file => value_in(file.defaults, key) is not none)
+    value = try value_in(files[last].defaults, key)
+    Setting { key: "k{key}", value: "{value}", source: :default(file_names[last]) }
+  })
+
+  Job { ..job, settings: job.settings + taken }
+}
+
 fn model_jobs(files: [File]) -> List<Job> {
   var combinations = all_combinations(files), includes = List<Include>()
   for number, file in files {
@@ -130,7 +150,7 @@ fn model_jobs(files: [File]) -> List<Job> {
     }
   }
 
-  jobs
+  jobs.map(job => with_defaults(job, files, names))
 }
 
 fn with_each_key_once(rows: [Row]) -> List<Row> {
@@ -150,6 +170,7 @@ fn well_formed(drawn: [File]) -> List<File> {
     exclusions: with_each_key_once(file.exclusions)
       .filter(row => row.all(pair => keys.any(key => key == pair.0))),
     includes: with_each_key_once(file.includes),
+    defaults: firsts(file.defaults, pair => pair.0),
   })
 }
 
@@ -233,6 +254,16 @@ fn Project.is_switched_off(self, variant: Variant) -> Bool {
   not axis_keys(@files_of(variant)).is_empty() and @remaining(variant).is_empty()
 }
 
+fn Project.with_defaults_of(self, numbers: [Int], job: Job) -> Job {
+  with_defaults(job, numbers.map(number => @files[number]), numbers.map(number => "{number}"))
+}
+
+// The files that are in every variant that has this one.
+fn Project.always_beside(self, number: Int) -> List<Int> {
+  variants = @variants_with(number)
+  variants[0].numbers.filter(other => variants.all(variant => variant.numbers.has(other)))
+}
+
 fn Project.jobs(self) -> List<Job> {
   var jobs = List<Job>()
   for variant in @variants() {
@@ -240,7 +271,7 @@ fn Project.jobs(self) -> List<Job> {
     file_names = variant.numbers.map(number => "{number}")
     for combination in @remaining(variant) {
       job = combination_job(@files_of(variant), file_names, combination, includes)
-      jobs.push(Job { ..job, variant: variant.name })
+      jobs.push(@with_defaults_of(variant.numbers, Job { ..job, variant: variant.name }))
     }
   }
 
@@ -249,7 +280,8 @@ fn Project.jobs(self) -> List<Job> {
     is_own = not @led_to_by(0).has(number)
     if is_own and @variants_with(number).all(variant => @is_switched_off(variant)) { continue }
     for include in @includes_of(number) {
-      if not fitted.has(include.place) { jobs.push(own_job(include)) }
+      if fitted.has(include.place) { continue }
+      jobs.push(@with_defaults_of(@always_beside(number), own_job(include)))
     }
   }
 
@@ -271,6 +303,7 @@ data DrawnFile {
   axes: Few<(AxisKey, Few<Value>)>,
   exclusion: Few<(Key, Value)>,
   includes: Few<Few<(Key, Value)>>,
+  defaults: Few<(Key, Value)>,
   imports: Few<Number>,
   variants: [Number; 3],
 }
@@ -285,6 +318,7 @@ fn project_of(drawn: [DrawnFile]) -> Project {
       ),
       exclusions: with_each_key_once([copy file.exclusion[..]]),
       includes: with_each_key_once(file.includes.map(row => copy row[..])),
+      defaults: firsts(file.defaults, pair => pair.0),
     })
 
     for next in file.imports {
@@ -305,7 +339,7 @@ fn without_misplaced_variants(take project: Project) -> Project {
   project
 }
 
-test "variants give the model's jobs, in its order and with its sources" (drawn: [DrawnFile; 7]) {
+fn accepted_project_of(drawn: [DrawnFile]) -> Project {
   var project = without_misplaced_variants(project_of(drawn))
   for number in 0..7 {
     exclusions = project.files[number].exclusions.filter(
@@ -314,8 +348,26 @@ test "variants give the model's jobs, in its order and with its sources" (drawn:
     project.files[number].exclusions = exclusions
   }
 
+  project
+}
+
+test "variants give the model's jobs, in its order and with its sources" (drawn: [DrawnFile; 7]) {
+  project = accepted_project_of(drawn)
   project.write()
   expect matrix_merger.expand("repo", "0") == project.jobs()
+}
+
+test "defaults only add keys to the jobs that there would be without them" (drawn: [DrawnFile; 7]) {
+  var project = accepted_project_of(drawn)
+  project.write()
+  var jobs = matrix_merger.expand("repo", "0")
+  for edit job in jobs {
+    job.settings.retain(setting => setting.source is not :default(_))
+  }
+
+  for edit file in project.files { file.defaults.clear() }
+  project.write()
+  expect matrix_merger.expand("repo", "0") == jobs
 }
 
 test "the first exclusion of a key that none of its variants has is refused" (
