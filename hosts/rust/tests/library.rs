@@ -40,6 +40,17 @@ fn a_combination_arrives_with_its_variant() {
 }
 
 #[test]
+fn a_default_arrives_as_a_value_that_names_its_file() {
+    let project = Project::new("defaults");
+    project.write("base.json", r#"{"defaults": {"timeout": 30}}"#);
+    project.write("ci.json", r#"{"import": ["base.json"], "include": [{"os": "bsd"}]}"#);
+
+    let jobs = project.expand("ci.json").unwrap();
+    assert_eq!(jobs[0].value("timeout").unwrap().as_deref(), Some("30"));
+    assert_eq!(jobs[0].settings[1].source, Source::Default("base.json".into()));
+}
+
+#[test]
 fn each_misplaced_variant_has_a_problem_of_its_own() {
     let project = Project::new("misplaced");
     project.write("a.json", "{}");

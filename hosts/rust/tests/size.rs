@@ -100,3 +100,17 @@ fn shared_entries_are_not_held_once_for_each_of_a_thousand_variants() {
     assert!(jobs.iter().all(|job| job.includes.len() == 1));
     assert_eq!(jobs.into_iter().map(|job| job.variant.unwrap()).collect::<Vec<_>>(), names);
 }
+
+#[test]
+fn ten_thousand_files_that_each_have_a_default_and_a_job_of_its_own() {
+    let project = Project::new("many-defaults");
+    let names: Vec<_> = (0..10_000).map(|n| n.to_string()).collect();
+    for n in &names {
+        project.write(n, &format!(r#"{{"include": [{{"n": {n}}}], "defaults": {{"last": {n}}}}}"#));
+    }
+
+    project.write("ci.json", &format!(r#"{{"import": {names:?}}}"#));
+    let jobs = project.expand("ci.json").unwrap();
+    assert_eq!(jobs.len(), names.len());
+    assert!(jobs.iter().all(|job| job.value("last").unwrap().as_deref() == Some("9999")));
+}
