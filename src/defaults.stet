@@ -6,12 +6,14 @@ import ./matrix { Default }
 
 // Returns the defaults for a variant's combinations. Another variant's never count.
 pub fn for_variant(layout: Layout, variant: Int) -> List<Setting> {
+  if not layout.has_defaults { return [] }
   merge(layout.files_of(variant).flat_map(file => layout.matrices[file].defaults))
 }
 
 // Returns the defaults for a job of its own, whose include applies to these variants. The job is in
 // none of them, so it only gets the defaults that they have in common.
 pub fn common_to(layout: Layout, variants: [Int]) -> List<Setting> {
+  if not layout.has_defaults { return [] }
   first = variants.min() else panic("each file is in a variant")
   files = layout.files_of(first).filter(
     file => not layout.matrices[file].defaults.is_empty() and layout.is_in_all(file, variants)

@@ -16,10 +16,13 @@ pub type Layout {
   pub readonly own_files: List<Int>,
   // For each file, the variants that have it as an own file.
   owners: List<List<Int>>,
+  // If this is false, no variant has to go through its files to look for defaults.
+  pub readonly has_defaults: Bool,
 }
   claim can_be_laid_out(@matrices.size, @shared_files, @variants)
   claim are_own_files(@own_files, @variants)
   claim are_owners(@owners, @variants) and @owners.size == @matrices.size
+  claim @has_defaults == any matrix in @matrices { matrix.defaults.size > 0 }
 
 pub fn Layout.new(
   take matrices: List<Matrix>,
@@ -39,7 +42,8 @@ pub fn Layout.new(
     add_owner(edit owners, number, variant.own)
   }
 
-  Layout { matrices, shared_files, variants, own_files, owners }
+  has_defaults = matrices.any(matrix => not matrix.defaults.is_empty())
+  Layout { matrices, shared_files, variants, own_files, owners, has_defaults }
 }
 
 fn add_owner(edit owners: List<List<Int>>, variant: Int, files: [Int]) {
