@@ -5,17 +5,19 @@ part expansion_proofs
 import ./combinations { Combination }
 import ./defaults
 import ./job { Job, Setting }
-import ./layout { applies_to }
+import ./layout { Layout, applies_to }
 import ./matrix { Entry }
 import ./merging { Merged }
 import ./rules {
-  all_differ, are_extras, axes_in, come_by_variant, ends_with_own_jobs, exclusions_in, files_in,
+  all_differ, are_extras, are_taken, are_variants_with, axes_in, come_by_variant,
+  defaults_if_in_all, defaults_in, defaults_in_all, ends_with_own_jobs, exclusions_in, files_in,
   files_in_any, fits_nothing, fitting, has_each_combination, has_each_key_once,
-  has_each_unfitted_include, has_key, has_no_other_jobs, includes_from, includes_in, is_axis_for,
-  is_axis_in, is_from_axis, is_from_entry, is_from_last, is_idle, is_in_variant, is_job_in,
-  is_job_of_combination, is_job_of_entry, is_job_of_variant, is_switched_off, is_wanted_in,
-  is_written_in, keeps_variants_apart, lacks_axis, loses_no_include, repeats_no_combination,
-  runs_all_of, unfitted_in, unfitted_of, would_overwrite,
+  has_each_unfitted_include, has_key, has_no_other_jobs, has_shared_defaults, includes_from,
+  includes_in, is_axis_for, is_axis_in, is_filled_in, is_from_axis, is_from_entry, is_from_last,
+  is_idle, is_in_variant, is_job_in, is_job_of_combination, is_job_of_entry, is_job_of_variant,
+  is_own_job, is_switched_off, is_wanted_in, is_written_in, keeps_variants_apart, lacks_axis,
+  loses_no_include, repeats_no_combination, runs_all_of, unfitted_in, unfitted_of,
+  unfitted_with_file, would_overwrite,
 }
 
 // Returns a job for each combination, variant by variant, and then one for each include that fits
@@ -30,6 +32,7 @@ pub fn jobs_of(merged: Merged) -> List<Job> {
   claim come_by_variant(result, merged)
   claim keeps_variants_apart(result, merged.layout)
   claim every job in result { has_each_key_once(job.settings) }
+  claim every job in result { has_shared_defaults(job, merged.layout) }
 
   remaining = List.filled_by(merged.axes.size, variant => remaining_in(merged, variant))
   axis_keys = List.filled_by(merged.layout.matrices.size, file => axis_keys_of(merged, file))
@@ -38,6 +41,7 @@ pub fn jobs_of(merged: Merged) -> List<Job> {
   jobs.append(own)
   proof no_include_is_lost(merged, jobs)
   proof jobs_are_sound(merged, jobs)
+  proof no_shared_default_is_lost(merged, jobs)
   jobs
 }
 
@@ -96,14 +100,30 @@ fn combination_jobs(
     includes = includes_for(merged, variant, axis_keys)
     file = merged.layout.variants[variant].file
     variant_defaults = defaults.for_variant(merged.layout, variant)
-    added = remaining[variant].map(
-      combination => defaults.fill_in(extended(combination, includes, file), variant_defaults)
-    )
+    added = remaining[variant].map(each => combination_job(each, includes, file, variant_defaults))
+    prove every i in 0..added.size {
+      is_job_in(merged, variant, remaining[variant][i], added[i])
+    } by {
+      makes_job_in(added[i], merged, variant, remaining[variant][i], variant_defaults)
+    }
+
     proof one_more_variant(merged, variant, remaining[variant], jobs, added, jobs + added)
     jobs.append(added)
   }
 
   jobs
+}
+
+fn combination_job(
+  combination: [Setting],
+  includes: [Entry],
+  variant: Text?,
+  variant_defaults: [Setting],
+) -> Job {
+  claim is_combination_with(result, combination, includes, variant_defaults)
+    and result.variant == variant
+
+  defaults.fill_in(extended(combination, includes, variant), variant_defaults)
 }
 
 // Returns the includes that can fit the variant's combinations, in merge order.
@@ -138,23 +158,47 @@ fn includes_of(merged: Merged, variant: Int, file: Int, axis_keys: Set<Text>) ->
 
 fn own_jobs(merged: Merged, remaining: [List<Combination>], axis_keys: [Set<Text>]) -> List<Job> {
   proved require are_all_remaining(remaining, merged) and are_all_axis_keys(axis_keys, merged)
-  claim are_own_jobs(result, merged)
+  claim are_own_jobs(result, merged.layout, unfitted_in(merged))
 
   files = merged.layout.all_files()
   var jobs = List<Job>()
 
   // Many files have the same variants, and merging again for each would take quadratic time.
   var known_defaults = Map<List<Int>, List<Setting>>()
-  for file in files {
+  for at, file in files {
+    invariant are_own_jobs(
+      jobs,
+      merged.layout,
+      files[..at].flat_map(each => unfitted_with_file(merged, each)),
+    )
+    invariant every variants, common in known_defaults {
+      (every variant in variants { 0 <= variant < merged.axes.size })
+        and are_taken(common, [], defaults_in_all(merged.layout, variants))
+    }
+
     unfitted = unfitted_includes(merged, remaining, file, axis_keys[file])
     if unfitted.is_empty() { continue }
     variants = merged.layout.variants_with(file)
     common =
       known_defaults.get_or_insert_by(variants, () => defaults.common_to(merged.layout, variants))
-    jobs.append(unfitted.map(entry => defaults.fill_in(standalone(entry), common)))
+    added = unfitted.map(entry => own_job(entry, common))
+    prove are_variants_with(variants, merged.layout, file)
+    prove are_taken(common, [], defaults_in_all(merged.layout, variants))
+    prove every i in 0..added.size { is_own_job(added[i], merged.layout, file, unfitted[i]) } by {
+      makes_own_job(added[i], merged.layout, file, unfitted[i], variants, common)
+    }
+
+    prove are_own_jobs(added, merged.layout, unfitted_with_file(merged, file))
+    jobs.append(added)
   }
 
   jobs
+}
+
+fn own_job(entry: Entry, common: [Setting]) -> Job {
+  claim is_entry_with(result, entry, common)
+
+  defaults.fill_in(standalone(entry), common)
 }
 
 // Returns the file's includes that become jobs of their own.

@@ -47,9 +47,69 @@ spec fn are_combination_jobs(jobs: [Job], merged: Merged, count: Int) -> Bool {
     and come_by_variant(jobs, merged)
 }
 
-spec fn are_own_jobs(jobs: [Job], merged: Merged) -> Bool {
-  jobs.size == unfitted_in(merged).size
-    and every i in 0..jobs.size { is_job_of_entry(jobs[i], unfitted_in(merged)[i]) }
+spec fn are_own_jobs(jobs: [Job], layout: Layout, unfitted: [(Int, Entry)]) -> Bool {
+  jobs.size == unfitted.size
+    and every i in 0..jobs.size { is_own_job(jobs[i], layout, unfitted[i].0, unfitted[i].1) }
+}
+
+spec fn is_combination_with(
+  job: Job,
+  wanted: [Setting],
+  includes: [Entry],
+  variant_defaults: [Setting],
+) -> Bool {
+  any bare: Job {
+    is_job_of_combination(bare, wanted, includes)
+      and defaults.adds_missing(job, bare, variant_defaults)
+  }
+}
+
+proof fn makes_job_in(
+  job: Job,
+  merged: Merged,
+  variant: Int,
+  wanted: [Setting],
+  variant_defaults: [Setting],
+) {
+  require 0 <= variant < merged.axes.size, job.variant == merged.layout.variants[variant].file
+  require is_combination_with(job, wanted, includes_in(merged.layout, variant), variant_defaults)
+  require are_taken(variant_defaults, [], defaults_in(merged.layout, variant))
+  claim is_job_in(merged, variant, wanted, job)
+
+  prove every bare: Job {
+    if defaults.adds_missing(job, bare, variant_defaults) {
+      is_filled_in(job, bare, defaults_in(merged.layout, variant))
+    }
+  } by {
+    defaults.fills_in(job, bare, variant_defaults, defaults_in(merged.layout, variant))
+  }
+}
+
+spec fn is_entry_with(job: Job, entry: Entry, common: [Setting]) -> Bool {
+  any bare: Job {
+    is_job_of_entry(bare, entry) and defaults.adds_missing(job, bare, common)
+  }
+}
+
+proof fn makes_own_job(
+  job: Job,
+  layout: Layout,
+  file: Int,
+  entry: Entry,
+  variants: [Int],
+  common: [Setting],
+) {
+  require are_variants_with(variants, layout, file), is_entry_with(job, entry, common)
+  require are_taken(common, [], defaults_in_all(layout, variants))
+  claim is_own_job(job, layout, file, entry)
+
+  prove every bare: Job {
+    if defaults.adds_missing(job, bare, common) {
+      is_filled_in(job, bare, defaults_in_all(layout, variants))
+    }
+  } by {
+    defaults.fills_in(job, bare, common, defaults_in_all(layout, variants))
+  }
 }
 
 proof fn one_more_variant(
@@ -112,7 +172,8 @@ proof fn include_is_kept(merged: Merged, jobs: [Job], file: Int, entry: Entry) {
 
   if fits_nothing(merged, file, entry) {
     prove unfitted_of(merged, file).has(entry)
-    prove unfitted_in(merged).has(entry)
+    prove unfitted_with_file(merged, file).has((file, entry))
+    prove unfitted_in(merged).has((file, entry))
   } else {
     prove every variant in 0..merged.axes.size {
       every wanted: Combination {
@@ -184,5 +245,53 @@ proof fn job_is_sound(merged: Merged, variant: Int, wanted: [Setting], job: Job)
     }
 
     prove any entry in includes_in(merged.layout, variant) { is_from_entry(setting, entry) }
+  }
+}
+
+proof fn no_shared_default_is_lost(merged: Merged, jobs: [Job]) {
+  require has_no_other_jobs(jobs, merged)
+  claim every job in jobs { has_shared_defaults(job, merged.layout) }
+
+  prove every job in jobs {
+    every variant in 0..merged.axes.size {
+      if is_job_of_variant(merged, variant, job) { has_shared_defaults(job, merged.layout) }
+    }
+  } by {
+    prove every given in defaults_in(merged.layout, variant) { has_key(job.settings, given.key) }
+    prove every file in merged.layout.shared_files {
+      every given in merged.layout.matrices[file].defaults {
+        defaults_in(merged.layout, variant).has(given)
+      }
+    }
+  }
+
+  prove every job in jobs {
+    every (file, entry) in unfitted_in(merged) {
+      if is_own_job(job, merged.layout, file, entry) { has_shared_defaults(job, merged.layout) }
+    }
+  } by {
+    own_job_has_shared_defaults(job, merged.layout, file, entry)
+  }
+}
+
+proof fn own_job_has_shared_defaults(job: Job, layout: Layout, file: Int, entry: Entry) {
+  require files_in_any(layout).has(file), is_own_job(job, layout, file, entry)
+  claim has_shared_defaults(job, layout)
+
+  prove if layout.shared_files.has(file) { applies_to(layout, file, 0) }
+  prove any variant in 0..layout.variants.size { applies_to(layout, file, variant) }
+  prove every variants: List<Int> {
+    if are_variants_with(variants, layout, file) {
+      every each in layout.shared_files {
+        every given in layout.matrices[each].defaults {
+          defaults_in_all(layout, variants).has(given)
+        }
+      }
+    }
+  } by {
+    prove variants.size > 0
+    prove every each in layout.shared_files {
+      defaults_if_in_all(layout, each, variants) == layout.matrices[each].defaults
+    }
   }
 }

@@ -79,6 +79,12 @@ pub fn Layout.variants_with(self, file: Int) -> List<Int> {
 }
 
 pub fn Layout.is_in_all(self, file: Int, variants: [Int]) -> Bool {
+  claim if @shared_files.has(file) or @own_files.has(file) {
+    if (every variant in variants { 0 <= variant < @variants.size }) {
+      result == every variant in variants { applies_to(self, file, variant) }
+    }
+  }
+
   not @is_own(file) or variants.all(variant => @variants[variant].own.has(file))
 }
 

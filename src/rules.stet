@@ -2,7 +2,7 @@
 
 import ./job { Job, Setting }
 import ./layout { Layout, applies_to }
-import ./matrix { Axis, AxisValue, Entry, Place }
+import ./matrix { Axis, AxisValue, Default, Entry, Place }
 import ./merging { Merged }
 
 // The setting has one of the axis's values, and names the file that lists it.
@@ -105,6 +105,38 @@ pub spec fn is_job_of_entry(job: Job, entry: Entry) -> Bool {
     and every key, _ in entry.values { has_key(job.settings, key) }
 }
 
+// The default has this key and value, and the setting names its file.
+pub spec fn is_from_default(setting: Setting, given: Default) -> Bool {
+  setting.key == given.key
+    and setting.value == given.value
+    and setting.source == :default(given.file)
+}
+
+pub spec fn is_from_last_default(setting: Setting, defaults: [Default]) -> Bool {
+  any i in 0..defaults.size {
+    is_from_default(setting, defaults[i])
+      and every later in i + 1..defaults.size { defaults[later].key != setting.key }
+  }
+}
+
+// `taken` has each key of the defaults that `others` lacks, once, and nothing else.
+pub spec fn are_taken(taken: [Setting], others: [Setting], defaults: [Default]) -> Bool {
+  has_each_key_once(taken)
+    and (every setting in taken {
+      not has_key(others, setting.key) and is_from_last_default(setting, defaults)
+    })
+    and every given in defaults { has_key(others, given.key) or has_key(taken, given.key) }
+}
+
+// The job is `bare`, unchanged, and then the defaults for the keys that it lacks.
+pub spec fn is_filled_in(job: Job, bare: Job, defaults: [Default]) -> Bool {
+  job.kind == bare.kind
+    and job.variant == bare.variant
+    and job.includes == bare.includes
+    and bare.settings.is_prefix_of(job.settings)
+    and are_taken(job.settings[bare.settings.size..], bare.settings, defaults)
+}
+
 // The files of a variant's matrix: the shared ones, and then its own.
 pub spec fn files_in(layout: Layout, variant: Int) -> [Int] {
   require 0 <= variant < layout.variants.size
@@ -135,6 +167,38 @@ pub spec fn exclusions_in(layout: Layout, variant: Int) -> [Entry] {
   }
 
   files_in(layout, variant).flat_map(file => layout.matrices[file].exclusions)
+}
+
+pub spec fn defaults_in(layout: Layout, variant: Int) -> [Default] {
+  require 0 <= variant < layout.variants.size
+  claim every given in result {
+    any file in files_in(layout, variant) { layout.matrices[file].defaults.has(given) }
+  }
+
+  files_in(layout, variant).flat_map(file => layout.matrices[file].defaults)
+}
+
+// The defaults of the files that are in all of these variants, in the order of the first.
+pub spec fn defaults_in_all(layout: Layout, variants: [Int]) -> [Default] {
+  require every variant in variants { 0 <= variant < layout.variants.size }
+
+  first = variants.min() else return []
+  files_in(layout, first).flat_map(file => defaults_if_in_all(layout, file, variants))
+}
+
+pub spec fn defaults_if_in_all(layout: Layout, file: Int, variants: [Int]) -> [Default] {
+  require 0 <= file < layout.matrices.size
+
+  if (every variant in variants { applies_to(layout, file, variant) }) {
+    layout.matrices[file].defaults
+  } else {
+    []
+  }
+}
+
+// The variants that have the file.
+pub spec fn are_variants_with(variants: [Int], layout: Layout, file: Int) -> Bool {
+  every variant: Int { variants.has(variant) == applies_to(layout, file, variant) }
 }
 
 pub spec fn is_axis_in(layout: Layout, variant: Int, key: Str) -> Bool {
@@ -185,8 +249,19 @@ pub spec fn is_wanted_in(merged: Merged, variant: Int, settings: [Setting]) -> B
 
 // The job is this combination of the variant, and says so.
 pub spec fn is_job_in(merged: Merged, variant: Int, wanted: [Setting], job: Job) -> Bool {
-  job.variant == merged.layout.variants[variant].file
-    and is_job_of_combination(job, wanted, includes_in(merged.layout, variant))
+  job.variant == merged.layout.variants[variant].file and any bare: Job {
+    is_job_of_combination(bare, wanted, includes_in(merged.layout, variant))
+      and is_filled_in(job, bare, defaults_in(merged.layout, variant))
+  }
+}
+
+// The job is the file's entry, and the defaults that all of the file's variants have.
+pub spec fn is_own_job(job: Job, layout: Layout, file: Int, entry: Entry) -> Bool {
+  any variants: List<Int> {
+    are_variants_with(variants, layout, file) and any bare: Job {
+      is_job_of_entry(bare, entry) and is_filled_in(job, bare, defaults_in_all(layout, variants))
+    }
+  }
 }
 
 // The file's entry fits no combination that has to run, in any variant that it applies to.
@@ -214,13 +289,15 @@ pub spec fn is_idle(merged: Merged, file: Int) -> Bool {
   }
 }
 
-// The includes that are jobs of their own, in order.
-pub spec fn unfitted_in(merged: Merged) -> [Entry] {
-  claim every entry in result {
-    any file in files_in_any(merged.layout) { unfitted_of(merged, file).has(entry) }
-  }
+// The includes that are jobs of their own, in order, each with its file.
+pub spec fn unfitted_in(merged: Merged) -> [(Int, Entry)] {
+  files_in_any(merged.layout).flat_map(file => unfitted_with_file(merged, file))
+}
 
-  files_in_any(merged.layout).flat_map(file => unfitted_of(merged, file))
+pub spec fn unfitted_with_file(merged: Merged, file: Int) -> [(Int, Entry)] {
+  require 0 <= file < merged.layout.matrices.size
+
+  unfitted_of(merged, file).map(entry => (file, entry))
 }
 
 pub spec fn unfitted_of(merged: Merged, file: Int) -> [Entry] {
@@ -253,8 +330,8 @@ pub spec fn has_each_combination(jobs: [Job], merged: Merged) -> Bool {
 
 // Each include that fits no combination is a job.
 pub spec fn has_each_unfitted_include(jobs: [Job], merged: Merged) -> Bool {
-  every entry in unfitted_in(merged) {
-    any job in jobs { is_job_of_entry(job, entry) }
+  every (file, entry) in unfitted_in(merged) {
+    any job in jobs { is_own_job(job, merged.layout, file, entry) }
   }
 }
 
@@ -262,7 +339,7 @@ pub spec fn has_each_unfitted_include(jobs: [Job], merged: Merged) -> Bool {
 pub spec fn has_no_other_jobs(jobs: [Job], merged: Merged) -> Bool {
   every job in jobs {
     (any variant in 0..merged.axes.size { is_job_of_variant(merged, variant, job) })
-      or any entry in unfitted_in(merged) { is_job_of_entry(job, entry) }
+      or any (file, entry) in unfitted_in(merged) { is_own_job(job, merged.layout, file, entry) }
   }
 }
 
@@ -316,7 +393,8 @@ pub spec fn keeps_variants_apart(jobs: [Job], layout: Layout) -> Bool {
 pub spec fn is_written_in(layout: Layout, variant: Int, setting: Setting) -> Bool {
   any file in files_in(layout, variant) {
     (any axis in layout.matrices[file].axes { is_from_axis(setting, axis) })
-      or any entry in layout.matrices[file].includes { is_from_entry(setting, entry) }
+      or (any entry in layout.matrices[file].includes { is_from_entry(setting, entry) })
+      or any given in layout.matrices[file].defaults { is_from_default(setting, given) }
   }
 }
 
@@ -329,6 +407,13 @@ pub spec fn loses_no_include(jobs: [Job], merged: Merged) -> Bool {
   }
 }
 
+// Whatever kind of job it is, it never runs without a key that a shared file has a default for.
+pub spec fn has_shared_defaults(job: Job, layout: Layout) -> Bool {
+  every file in layout.shared_files {
+    every given in layout.matrices[file].defaults { has_key(job.settings, given.key) }
+  }
+}
+
 pub spec fn are_jobs_of(jobs: [Job], merged: Merged) -> Bool {
   has_each_combination(jobs, merged)
     and has_each_unfitted_include(jobs, merged)
@@ -338,6 +423,7 @@ pub spec fn are_jobs_of(jobs: [Job], merged: Merged) -> Bool {
     and repeats_no_combination(jobs, merged)
     and come_by_variant(jobs, merged)
     and keeps_variants_apart(jobs, merged.layout)
+    and every job in jobs { has_shared_defaults(job, merged.layout) }
 }
 
 // The combinations are followed by one job for each include that fits nothing, in their order.
@@ -348,7 +434,7 @@ pub spec fn ends_with_own_jobs(jobs: [Job], merged: Merged) -> Bool {
     if i < first {
       jobs[i].kind is :combination
     } else {
-      is_job_of_entry(jobs[i], unfitted[i - first])
+      is_own_job(jobs[i], merged.layout, unfitted[i - first].0, unfitted[i - first].1)
     }
   }
 }
