@@ -278,8 +278,6 @@ proof fn own_job_has_shared_defaults(job: Job, layout: Layout, file: Int, entry:
   require files_in_any(layout).has(file), is_own_job(job, layout, file, entry)
   claim has_shared_defaults(job, layout)
 
-  prove if layout.shared_files.has(file) { applies_to(layout, file, 0) }
-  prove any variant in 0..layout.variants.size { applies_to(layout, file, variant) }
   prove every variants: List<Int> {
     if are_variants_with(variants, layout, file) {
       every each in layout.shared_files {
@@ -289,7 +287,6 @@ proof fn own_job_has_shared_defaults(job: Job, layout: Layout, file: Int, entry:
       }
     }
   } by {
-    prove variants.size > 0
     prove every each in layout.shared_files {
       defaults_if_in_all(layout, each, variants) == layout.matrices[each].defaults
     }
