@@ -1,5 +1,5 @@
 # Matrix Include Merger
-A library for a job runner written in Rust. Given a project folder and a top-level file, it follows the file's imports and variants, expands the job matrix, and says of each job which axis values and includes produced it.
+A library for a job runner written in Rust. Given a project folder and a top-level file, it follows the file's imports and variants, expands the job matrix, and says of each job which axis values, includes and defaults produced it.
 
 ## Try it
 Build the crate, and run the small caller in hosts/rust on the example project:
@@ -20,7 +20,7 @@ It lists four jobs. These are the last two:
       compiler=clang from include[1] in matrix.json
 
 ## Matrix files
-A file is JSON, and may have comments. Each of its five parts is optional. Four are shown here, and `variants` is described below.
+A file is JSON, and may have comments. Each of its six parts is optional. Four are shown here, and `variants` and `defaults` are described below.
 
 ```jsonc
 {
@@ -56,6 +56,28 @@ Run the caller on `examples/systems matrix.json`, and it lists nine jobs. The la
 3. An include is a job of its own if it fits nothing in any of its variants. But if it's in an own file, and each of its variants has axes and has all its combinations excluded, it makes no job. So excluding `os: windows` *switches off* ci/win.json, with its includes.
 4. A variant can't also be a shared file, and an own file can't list variants.
 
+## Defaults
+An include never reaches a job of its own. To give every job a value, write a default:
+
+```jsonc
+{
+  "axes": {"os": ["linux", "windows"]},
+  "include": [{"os": "windows", "timeout": 90}, {"os": "freebsd"}],
+  "defaults": {"timeout": 30}
+}
+```
+
+Windows keeps its 90, and the other two jobs get 30. The last is:
+
+    os=freebsd timeout=30
+      a job of its own, since its include fits no combination
+      os=freebsd from include[1] in m.json
+      timeout=30 from a default in m.json
+
+1. A job gets each default whose key it lacks, after its other keys. If several files give one for a key, the last one merged sets its value.
+2. Defaults are filled in last, so they play no part in excluding or fitting. A default doesn't make its key an axis, though it may name one.
+3. A combination gets the defaults of its variant's files, and never another variant's. A job of its own gets those of the files that are in every variant that has its include. So put a default that every job needs in a shared file.
+
 ## From Rust
 Add `stet_matrix_merger = { path = "dist/rust" }` to your dependencies. The future runs on any executor, or on `stet::block_on`.
 
@@ -71,9 +93,9 @@ async fn show_jobs() -> Result<(), Box<dyn std::error::Error>> {
 }
 ```
 
-A job's `kind`, `variant`, `settings` and `includes` hold what `explain` prints. `variant` is `None` for a job of its own, and in a project without variants. A bad matrix is a `stet::Error::Failed(Problem)`, such as `Problem::ImportCycle(files)`, `Problem::SharedVariant { variant, listed_by }` or `Problem::NestedVariants(file)`.
+A job's `kind`, `variant`, `settings` and `includes` hold what `explain` prints. `variant` is `None` for a job of its own, and in a project without variants. `value` reads a default as it does any other value, and its setting's `source` is `Source::Default(file)`. A bad matrix is a `stet::Error::Failed(Problem)`, such as `Problem::ImportCycle(files)`, `Problem::SharedVariant { variant, listed_by }` or `Problem::NestedVariants(file)`.
 
-**Set a memory limit, as above.** The library has no limit on jobs, and a few lines of axes can ask for more than the machine holds. 100,000 jobs of five axes take about half a second and 275 MB, or 6 seconds with 1,000 exclusions and 1,000 includes. The limit doesn't bound time, which grows with the combinations times the exclusions and includes. Even a few jobs can reach the limit, if most combinations are only ruled out by two or more late axes together. List such axes first. Each variant goes through the shared entries again, and 10,000 variants of ten jobs each take about a second.
+**Set a memory limit, as above.** The library has no limit on jobs, and a few lines of axes can ask for more than the machine holds. 100,000 jobs of five axes take about half a second and 275 MB, or 6 seconds with 1,000 exclusions and 1,000 includes. The limit doesn't bound time, which grows with the combinations times the exclusions and includes. Even a few jobs can reach the limit, if most combinations are only ruled out by two or more late axes together. List such axes first. Each variant goes through the shared entries and defaults again, and 10,000 variants of ten jobs each take about a second.
 
 **The call blocks the thread that polls it,** both as it reads the files and as it lists the jobs. So a timeout around the future can't stop it. If that thread has other work, make the call on another, as with Tokio's `spawn_blocking` and `stet::block_on`.
 
@@ -92,22 +114,28 @@ Merging:
 
 Jobs:
 - Every combination of every variant is a job in that variant, exactly once and with its axis values unchanged, unless an exclusion in the variant's files removes it. It names that variant's file, and the jobs come variant by variant.
-- Such a job has the extra keys of just the includes that fit it, each with the last one's value. An include fits nothing in a variant that lacks one of its axes.
+- Before its defaults, such a job has the extra keys of just the includes that fit it, each with the last one's value. An include fits nothing in a variant that lacks one of its axes.
 - Variants never mix. Each value in a combination is written in the shared files or in its variant's own.
 - Each include that fits no remaining combination in any of its variants makes exactly one job, with no variant, unless it's in an own file whose variants are all switched off. With that exception, no include is lost.
 - Those jobs follow the combinations. The shared files' come first, in merge order, and each file's are in the order of its includes. There are no other jobs.
 - No key is twice in a job, and `value` gives the job's value for a key, or none if it has no such key.
-- Each value names a file that lists it or the include that set it, and each job lists just the includes that fitted or made it.
+- Each value names a file that lists it, the include that set it or the file whose default it is. Each job lists just the includes that fitted or made it.
+
+Defaults:
+- A default never replaces a value that an axis or an include gave. A job has all of those, and then its defaults.
+- A job gets each default whose key it lacks, with the last merged file's value, and no other. For a combination, these come from its variant's files. For a job of its own, they come from the files that are in every variant that has its include, as the first of those merges them.
+- So no job lacks a key that a shared file has a default for.
+- Defaults never add or remove a job, or change which includes fit it. The rules above for the jobs and their order hold whatever the defaults are. The rest of the order is only tested.
 
 The compiler also checks that the library writes no file, and reads contents only through a grant.
 
 ## Where the proofs stop
 They take two things as given, which are only tested:
 - **Which file a name leads to, and what it holds.** To the proofs, a file is the path that was found for it. Tests check that the path is in the caller's folder, is relative to the file that names it, and is the same however the name is spelled. They generate imports and variants among eight files in four folders, with `.`, `..` and symbolic links.
-- **What a file says,** and which files are malformed. Of parsing, it's only proved that each value and entry is marked with its own file, that each entry has its own index, and that no axis or entry is empty.
+- **What a file says,** and which files are malformed. Of parsing, it's only proved that each value, entry and default is marked with its own file, that each entry has its own index, and that no axis or entry is empty.
 
 ## What else is only tested
-- The order of the variants, of the combinations in each, and of each job's keys, and which own file's includes come first among the jobs of their own. Generated projects, with and without variants, are compared with a plain model, order included.
+- The order of the variants, of the combinations in each, and of each job's keys, and which own file's includes come first among the jobs of their own. Generated projects, with and without variants, are compared with a plain model, order included. They're also compared with themselves without their defaults, which have to leave the jobs in the same order.
 - That a file's imports are merged in the order that it lists them, and which problem is named when there are several.
 - That combinations which one later axis rules out don't fill memory, wherever that axis is, and that shared entries aren't held once for each variant.
 - `explain`. Its text is read back and compared with generated jobs, and with values that look like lines of an explanation.
