@@ -291,6 +291,10 @@ pub spec fn is_idle(merged: Merged, file: Int) -> Bool {
 
 // The includes that are jobs of their own, in order, each with its file.
 pub spec fn unfitted_in(merged: Merged) -> [(Int, Entry)] {
+  claim every (file, entry) in result {
+    files_in_any(merged.layout).has(file) and unfitted_of(merged, file).has(entry)
+  }
+
   files_in_any(merged.layout).flat_map(file => unfitted_with_file(merged, file))
 }
 
