@@ -100,7 +100,7 @@ A job's `kind`, `variant`, `settings` and `includes` hold what `explain` prints.
 **The call blocks the thread that polls it,** both as it reads the files and as it lists the jobs. So a timeout around the future can't stop it. If that thread has other work, make the call on another, as with Tokio's `spawn_blocking` and `stet::block_on`.
 
 ## What's proved
-These hold for any files, and the claims on `expand` join them up. They're about calls that return, so not one that runs out of memory. A project without variants counts here as one variant, with no file.
+These hold for any files, and for each call of `expand` that returns. They don't say how long a call takes, or that it fits in memory. A project without variants counts here as one variant, with no file.
 
 Imports and variants:
 - The shared files are just those that the top-level file leads to by imports. Each is merged once, after those that it imports.
@@ -116,16 +116,17 @@ Jobs:
 - Every combination of every variant is a job in that variant, exactly once and with its axis values unchanged, unless an exclusion in the variant's files removes it. It names that variant's file, and the jobs come variant by variant.
 - Before its defaults, such a job has the extra keys of just the includes that fit it, each with the last one's value. An include fits nothing in a variant that lacks one of its axes.
 - Variants never mix. Each value in a combination is written in the shared files or in its variant's own.
-- Each include that fits no remaining combination in any of its variants makes exactly one job, with no variant, unless it's in an own file whose variants are all switched off. With that exception, no include is lost.
-- Those jobs follow the combinations. The shared files' come first, in merge order, and each file's are in the order of its includes. There are no other jobs.
+- No include is lost. One that fits no remaining combination in any of its variants makes exactly one job of its own, with no variant. The exception is an include in an own file whose variants are all switched off, which makes none.
+- Jobs of their own follow the combinations. The shared files' come first, in merge order, and each file's are in the order of its includes. There are no other jobs.
 - No key is twice in a job, and `value` gives the job's value for a key, or none if it has no such key.
 - Each value names a file that lists it, the include that set it or the file whose default it is. Each job lists just the includes that fitted or made it.
 
 Defaults:
-- A default never replaces a value that an axis or an include gave. A job has all of those, and then its defaults.
-- A job gets each default whose key it lacks, with the last merged file's value, and no other. For a combination, these come from its variant's files. For a job of its own, they come from the files that are in every variant that has its include, as the first of those merges them.
-- So no job lacks a key that a shared file has a default for.
-- Defaults never add or remove a job, or change which includes fit it. The rules above for the jobs and their order hold whatever the defaults are. The rest of the order is only tested.
+- A default never replaces a value that an axis or an include gave. A job's defaults come after its other keys.
+- A job gets each default that applies to it and whose key it lacks, and no other. If several give one key, the last one merged sets its value.
+- The defaults that apply to a combination are those of the shared files and its variant's own. For a job of its own, they're those of the files that are in every variant that has its include, in the first such variant's merge order.
+- No job lacks a key that a shared file has a default for. A default in a variant's own file may not reach every job.
+- Defaults never add or remove a job, or change which includes fit it. That they never reorder jobs is proved just for the order given under Jobs, and is otherwise only tested.
 
 The compiler also checks that the library writes no file, and reads contents only through a grant.
 
@@ -136,7 +137,8 @@ They take two things as given, which are only tested:
 
 ## What else is only tested
 - The order of the variants, of the combinations in each, and of each job's keys, and which own file's includes come first among the jobs of their own. Generated projects, with and without variants, are compared with a plain model, order included. They're also compared with themselves without their defaults, which have to leave the jobs in the same order.
-- That a file's imports are merged in the order that it lists them, and which problem is named when there are several.
+- That a file's imports are merged in the order that it lists them. That order decides whose include or default wins when two unrelated imports give the same key.
+- Which problem is named when there are several.
 - That combinations which one later axis rules out don't fill memory, wherever that axis is, and that shared entries aren't held once for each variant.
 - `explain`. Its text is read back and compared with generated jobs, and with values that look like lines of an explanation.
 - The wording of refusals. Generated ones are checked to be one line that's safe to print, and their names are read back.
