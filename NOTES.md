@@ -12,7 +12,7 @@ The ticket for defaults says that every job gets each default whose key it lacks
 4. No include is lost. It adds its extra keys to every combination that it fits, and if it fits none, it's a job of its own. The one exception is an include in an own file whose variants are all switched off.
 5. What a job says about its variant, and about where its values came from, is true.
 6. A cycle of imports, variants or both is refused, and I'm told just the files that form it.
-7. No file outside my project folder is read.
+7. The jobs of one call all come from one project folder, and no file outside it is read.
 8. Variants never mix. Each value in a variant's combination comes from the shared files or its own files, and only their exclusions can remove it.
 9. A default never replaces a value that an axis or an include gave.
 10. Defaults never add, remove or reorder jobs.
@@ -35,7 +35,7 @@ The ticket for defaults says that every job gets each default whose key it lacks
 - These are refused: a part that isn't one of the six, a key that's twice in one object, an axis with no values, an entry with no keys, an escape for half a surrogate pair, a variant that's also a shared file, an own file that lists variants, and an exclusion of a key that's an axis in none of its variants. An exclusion of a value that no file lists is allowed, and removes nothing. So is one whose keys are all axes, but never in the same variant.
 - A variant's name is found, confined and refused as an import's is, and in the same words. So a missing variant is "imported by" the file that lists it, and a cycle through variants is a "cycle of imports".
 - The top-level file's name is relative to the project folder. An absolute name is refused, and so is a name that leaves the folder and comes back. The root of the file system can't be a project folder.
-- Symbolic links are followed while they stay in the folder. A linked file is named by where it really is, and its imports and variants are relative to that place. Two hard links to one file are two files.
+- Symbolic links are followed while they stay in the folder. An absolute target has to begin with the folder's real path, or with the caller's name for it. That name means the folder that the call began in, even once it leads elsewhere. A linked file is named by where it really is, and its imports and variants are relative to that place. Two hard links to one file are two files.
 - Only the first problem is reported. The order is: a file that's missing or malformed, a cycle, a variant that's also shared, an own file that lists variants, and an exclusion. The variants that an own file lists are read too, so they can be missing or close a cycle. Of several cycles, one is named.
 - `explain` writes a key, a value or a file's name as a JSON string if it's empty, or has a space of any kind, an `=`, a quote or a character that's unsafe to print. Those that are unsafe are escaped, so none can add a line or disturb a terminal.
 - A refusal's text is one line. It quotes names as `explain` does, and escapes what's unsafe in the reason that a file is malformed. A `Problem`'s fields aren't escaped.

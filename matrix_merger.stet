@@ -2,13 +2,14 @@
 
 import file_details
 import grants
+import io
 import system
 import ./src/expansion
 import ./src/imports
 import ./src/job { Job }
 import ./src/merging { Merged }
 import ./src/problem { Problem }
-import ./src/project { Project }
+import ./src/project { Project, find_folder }
 import ./src/rules { are_jobs_of, excludes_unknown_axis, has_each_key_once }
 import ./src/variants { is_layout_of, names_bad_variant }
 
@@ -16,8 +17,14 @@ import ./src/variants { is_layout_of, names_bad_variant }
 // outside that folder is read. Combinations come first, with the last axis varying fastest, and
 // then the includes that became jobs of their own.
 export fn expand(project_folder: Str, top_file: Str) waits -> List<Job> fails Problem {
-  // Contents come only through the grant. The other function only looks up names in the folder.
-  claim never uses files except [grants.Readable.read, file_details.resolve_inside_text]
+  // Contents come only through the grant. The other functions only look up names.
+  claim never uses files except [
+    grants.Readable.read,
+    io.real_path,
+    file_details.resolve_inside_text,
+    file_details.resolve_inside,
+    file_details.link_target,
+  ]
 
   // The jobs are those of the files that were loaded, merged into a matrix for each variant.
   claim if succeeds {
@@ -34,7 +41,7 @@ export fn expand(project_folder: Str, top_file: Str) waits -> List<Job> fails Pr
 
   // A good matrix is never refused.
   claim if fails Problem(problem) {
-    imports.load failed _ or any imports.load(_, name) returned files {
+    find_folder failed _ or imports.load failed _ or any imports.load(_, name) returned files {
       name == top_file
         and (names_bad_variant(problem, files) or any variants.lay_out(_) returned layout {
           is_layout_of(layout, files) and excludes_unknown_axis(layout)
@@ -51,6 +58,7 @@ export fn expand(project_folder: Str, top_file: Str) waits -> List<Job> fails Pr
   claim if variants.lay_out failed _ { fails Problem(problem) and variants.lay_out failed problem }
 
   // The folder is the caller's own choice. Names from the files never become a path this way.
-  project = Project.new(system.any_path(project_folder))
+  folder = system.any_path(find_folder(system.any_path(project_folder), top_file))
+  project = Project.new(folder, project_folder)
   expansion.jobs_of(merging.merge(variants.lay_out(imports.load(project, top_file))))
 }

@@ -1,5 +1,6 @@
 import system { FakeDisk }
 import ./src/helpers { line_of }
+import ./src/problem { Reference }
 
 fn sample_disk() -> FakeDisk {
   var disk = FakeDisk.new()
@@ -44,6 +45,14 @@ test "each refusal says what to mend" {
     == "../secret.json (imported by nosy.json) is outside the project folder, or in a folder that's closed"
   expect refusal("nothing.json") == "can't read nothing.json: no such file or folder"
   expect refusal("ci/cc.json") == "ci/cc.json: exclude[0] names os, which isn't an axis"
+}
+
+test "a project folder that can't be found is blamed on the top-level file" {
+  (top, absolute) = (Reference { name: "ci.json" }, Reference { name: "/ci.json" })
+  expect expand("elsewhere", top.name) fails :unreadable(top, :missing)
+  expect expand("elsewhere", absolute.name) fails :out_of_reach(absolute)
+  Fs.denied = ["repo"]
+  expect expand("repo", top.name) fails :out_of_reach(top)
 }
 
 test "whichever call to the disk fails, the answer is a refusal and never fewer jobs" {

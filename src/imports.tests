@@ -13,7 +13,7 @@ fn write(file: Str, imports: [Text], listed: [Text] = []) {
 }
 
 fn order_from(top_file: Str) -> List<Text> {
-  layout = variants.lay_out(load(Project.new("repo"), top_file))
+  layout = variants.lay_out(load(Project.new("/here/repo", "repo"), top_file))
   layout.shared_files.map(file => layout.matrices[file].includes[0].place.file)
 }
 
@@ -182,7 +182,7 @@ test "any imports and variants give the files of plain walks, or a refusal that'
   (imports, listings) = (mostly_onward(drawn_imports), mostly_onward(drawn_listings))
   write_project(imports, listings)
   has_no_cycle = walked(imports + listings, [], [], 0) is not none
-  files = load(Project.new("repo"), paths[0]) catch :import_cycle(named) {
+  files = load(Project.new("/here/repo", "repo"), paths[0]) catch :import_cycle(named) {
     expect not has_no_cycle
     expect_cycle(named, imports + listings)
     return

@@ -2,22 +2,33 @@
 
 import file_details
 import grants
+import io
+import system
 import ./problem { Problem, Reference }
 
-// Contents are only read through `files`, which can't reach outside the folder even if a link is
-// swapped in after `locate` has run. `folder` is only for looking up names.
-pub type Project { folder: Path, files: grants.Readable }
+// Linux takes more links than this in one name to be a loop.
+const max_links = 40
 
-pub fn Project.new(folder: Path) -> Project { Project { folder, files: grants.readable(folder) } }
+// Contents are only read through `files`, which can't reach outside the folder even if a link is
+// swapped in after `locate` has run. `folder` is only for looking up names. `alias` is what the
+// caller named it, and is never followed, since it may lead to another folder by now.
+pub type Project { folder: Path, alias: Text, files: grants.Readable }
+
+// Returns where the folder really is. That has no link in it, so switching one doesn't change it.
+pub fn find_folder(folder: Path, top_file: Str) -> Text fails Problem {
+  io.real_path(folder) catch error { fail not_found(Reference { name: top_file }, error) }
+}
+
+// `folder` is what `find_folder` returned for `alias`.
+pub fn Project.new(folder: Path, alias: Str) -> Project {
+  Project { folder, alias, files: grants.readable(folder) }
+}
 
 // Returns the file's path from the project folder, with no `.`, `..` or symbolic link in it. So a
 // file has one path however it's spelled, which is how cycles and repeated imports are noticed.
 pub fn Project.locate(self, reference: Reference) -> Text fails Problem {
   if reference.name.starts_with("/") { fail Problem.out_of_reach(reference) }
-  file_details.resolve_inside_text(@folder, from_top(reference), :follow) catch error {
-    if error.reason is :denied { fail Problem.out_of_reach(reference) }
-    fail Problem.unreadable(file: reference, reason: error.reason)
-  }
+  @resolve(from_top(reference)) catch error { fail not_found(reference, error) }
 }
 
 // Reads the file that `locate` found at `path` for `reference`.
@@ -25,6 +36,55 @@ pub fn Project.read(self, path: Str, reference: Reference) -> List<u8> fails Pro
   @files.read(if path.is_empty() { "." } else { path }) catch error {
     fail Problem.unreadable(file: reference, reason: error.reason)
   }
+}
+
+// A link's absolute target may begin with the alias. That means this folder, but the library
+// doesn't know it, and denies the path. So its links are then replaced here, one at a time.
+fn Project.resolve(self, take path: Text) -> Text fails io.Error {
+  for _ in 0..=max_links {
+    return file_details.resolve_inside_text(@folder, path, :follow) catch error {
+      if error.reason is not :denied { fail error }
+      path = @without_first_link(path) else fail error
+      continue
+    }
+  }
+
+  fail io.error(@folder, :invalid)
+}
+
+// Puts the first link's target in its place. Returns none if there's no link, or if it leads out.
+fn Project.without_first_link(self, path: Str) -> Text? fails io.Error {
+  parts = path.split('/').list()
+  for at, part in parts {
+    if part is "" | "." | ".." { continue }
+    place = file_details.resolve_inside(@folder, parts[..at + 1].join("/"), :keep_link)
+    bytes = file_details.link_target(place) catch io.Error { reason: :invalid, .. } { continue }
+    target = system.decode_file_name(bytes)
+    start = if target.starts_with("/") {
+      try @within_folder(target)
+    } else {
+      (parts[..at] + [target[..]]).join("/")
+    }
+
+    return ([".", start[..]] + parts[at + 1..]).join("/")
+  }
+
+  none
+}
+
+// Returns what follows the folder or its alias in an absolute path, without following either.
+fn Project.within_folder(self, path: Str) -> Text? fails io.Error {
+  alias: Text = if @alias.starts_with("/") { @alias } else { "{io.real_path(".")}/{@alias}" }
+  (parts, folder) = (parts_of(path), @folder.display())
+  rest = try (parts.strip_prefix(parts_of(folder)) else parts.strip_prefix(parts_of(alias)))
+  rest.join("/")
+}
+
+fn parts_of(path: Str) -> List<Str> { path.split('/').filter(part => part is not "" | ".") }
+
+fn not_found(reference: Reference, error: io.Error) -> Problem {
+  if error.reason is :denied or reference.name.starts_with("/") { return :out_of_reach(reference) }
+  :unreadable(file: reference, reason: error.reason)
 }
 
 // An import is relative to the folder of the file that it's written in.

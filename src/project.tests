@@ -3,13 +3,17 @@ import system { FakeDisk }
 
 with Fs, Disk, FileInfo, FileControl = FakeDisk.new()
 
+fn project_at(name: Str) -> Project {
+  Project.new(system.any_path(find_folder(system.any_path(name), "ci.json")), name)
+}
+
 // "repo-secrets" starts with the project's name, to catch a check that only compares prefixes.
 fn sample_project() -> Project {
   Fs.write_file("repo/ci.json", "top")
   Fs.write_file("repo/parts/os.json", "systems")
   Fs.write_file("repo/parts/deep/cc.json", "compilers")
   Fs.write_file("repo-secrets/key.json", "secret")
-  Project.new("repo")
+  project_at("repo")
 }
 
 fn imported(name: Str) -> Reference { Reference { name, imported_by: "parts/os.json" } }
@@ -66,13 +70,35 @@ test "what isn't a file is refused with the reason" {
   expect project.open(imported("nothing.json")) fails :unreadable(_, :missing)
   expect project.open(imported(each("deep", ".."))) fails :unreadable(_, :is_folder)
   expect project.open(imported("a\0b")) fails :unreadable(_, :invalid)
-  expect Project.new("elsewhere").open(Reference { name: "ci.json" }) fails :unreadable(_, :missing)
 }
 
 test "a link with an absolute target is followed if that's inside the project" {
   project = sample_project()
   file_details.make_symlink("/here/repo/ci.json", "repo/parts/top.json")
   expect project.locate(imported("top.json")) == "ci.json"
+}
+
+test "so is one that begins with the caller's name for the project, and only as far as it's inside" {
+  _ = sample_project()
+  file_details.make_symlink("repo", "current")
+  file_details.make_symlink("/here/current/parts/deep", "repo/parts/named")
+  file_details.make_symlink("/here/repo/parts/named", "repo/real")
+  file_details.make_symlink("../real", "repo/parts/relative")
+  file_details.make_symlink("/here//current", "repo/parts/top")
+  file_details.make_symlink("/here/current/../repo-secrets/key.json", "repo/parts/up")
+  file_details.make_symlink("/here/current-secrets", "repo/parts/alike")
+  file_details.make_symlink("/here/current/parts/loop", "repo/parts/loop")
+  project = project_at(each("current", "./current/", "/here/current"))
+  for folder in ["named", "../real", "relative", "top/parts/named/../named"] {
+    expect project.locate(imported("{folder}/cc.json")) == "parts/deep/cc.json"
+  }
+
+  for name in ["up", "alike", "top/../repo/ci.json", "named/../../../repo-secrets/key.json"] {
+    expect project.open(imported(name)) fails :out_of_reach(_)
+  }
+
+  expect project.open(imported("named/nothing.json")) fails :unreadable(_, :missing)
+  expect project.open(imported("loop")) fails :unreadable(_, :invalid)
 }
 
 test "a link that leads to itself is refused" {
@@ -84,5 +110,5 @@ test "a link that leads to itself is refused" {
 test "the root of the file system can't be a project folder" {
   _ = sample_project()
   reference = Reference { name: "here/repo/ci.json" }
-  expect Project.new(each("/", "/here/..")).open(reference) fails :out_of_reach(reference)
+  expect project_at(each("/", "/here/..")).open(reference) fails :out_of_reach(reference)
 }
