@@ -99,6 +99,8 @@ A job's `kind`, `variant`, `settings` and `includes` hold what `explain` prints.
 
 **The call blocks the thread that polls it,** both as it reads the files and as it lists the jobs. So a timeout around the future can't stop it. If that thread has other work, make the call on another, as with Tokio's `spawn_blocking` and `stet::block_on`.
 
+**A call answers for one folder.** The project folder may be a link, or be below one, that a deployment switches during the call. The call keeps to the folder that it began in. If another folder is moved into that one's place instead, the call is refused as `Unreadable`, with the reason `Changed`, and you can try again. It's no snapshot, though. If files or links inside the folder are edited during a call, it may see some of the edits and not others. Nor does it notice a folder that's moved away and back.
+
 ## What's proved
 These hold for any files, and for each call of `expand` that returns. They don't say how long a call takes, or that it fits in memory. A project without variants counts here as one variant, with no file.
 
@@ -143,4 +145,5 @@ They take two things as given, which are only tested:
 - `explain`. Its text is read back and compared with generated jobs, and with values that look like lines of an explanation.
 - The wording of refusals. Generated ones are checked to be one line that's safe to print, and their names are read back.
 - That no file outside the project folder is read. The grant enforces this at run time, on every read. Tests try `..`, absolute names and symbolic links, including one that's swapped in late. A hard link inside the folder counts as a file inside it.
+- That a call's jobs all come from one folder. Tests switch its link, or replace it, at drawn points in a call, and switch a real link every millisecond.
 - The Rust caller, on real files, with calls from several threads at once.

@@ -21,6 +21,7 @@ export fn expand(project_folder: Str, top_file: Str) waits -> List<Job> fails Pr
   claim never uses files except [
     grants.Readable.read,
     io.real_path,
+    io.stat,
     file_details.resolve_inside_text,
     file_details.resolve_inside,
     file_details.link_target,

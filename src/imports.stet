@@ -56,6 +56,7 @@ fn read_all(project: Project, top_file: Str) -> Files fails Problem {
   var found = Map<Text, Reference>(), matrices = List<Matrix>()
   var imports = List<List<Int>>(), variants = List<List<Int>>()
   top = Reference { name: top_file }
+  folder = project.identity(top)
   found[project.locate(top)] = top
   while matrices.size < found.size {
     invariant not has_met_bad_file()
@@ -87,6 +88,7 @@ fn read_all(project: Project, top_file: Str) -> Files fails Problem {
     matrices.push(parsed.matrix)
   }
 
+  project.refuse_if_replaced(folder, top)
   Files { paths: found.keys(), matrices, imports, variants }
 }
 
@@ -141,7 +143,11 @@ pub spec fn are_numbered(files: Files) -> Bool {
 }
 
 spec fn has_met_bad_file() -> Bool {
-  Project.locate failed _ or Project.read failed _ or fragment.parse failed _
+  Project.identity failed _
+    or Project.locate failed _
+    or Project.read failed _
+    or fragment.parse failed _
+    or Project.refuse_if_replaced failed _
 }
 
 // `locate` found the file with this name at `path`.

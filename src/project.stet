@@ -24,6 +24,17 @@ pub fn Project.new(folder: Path, alias: Str) -> Project {
   Project { folder, alias, files: grants.readable(folder) }
 }
 
+// Tells the folder from any other that's moved to its place. A refusal is blamed on `top`.
+pub fn Project.identity(self, top: Reference) -> (Int, Int) fails Problem {
+  found = io.stat(@folder) catch error { fail not_found(top, error) }
+  stat = found else fail Problem.unreadable(file: top, reason: :missing)
+  (stat.device, stat.inode)
+}
+
+pub fn Project.refuse_if_replaced(self, identity: (Int, Int), top: Reference) fails Problem {
+  if @identity(top) != identity { fail Problem.unreadable(file: top, reason: :changed) }
+}
+
 // Returns the file's path from the project folder, with no `.`, `..` or symbolic link in it. So a
 // file has one path however it's spelled, which is how cycles and repeated imports are noticed.
 pub fn Project.locate(self, reference: Reference) -> Text fails Problem {
