@@ -114,3 +114,46 @@ fn ten_thousand_files_that_each_have_a_default_and_a_job_of_its_own() {
     assert_eq!(jobs.len(), names.len());
     assert!(jobs.iter().all(|job| job.value("last").unwrap().as_deref() == Some("9999")));
 }
+
+/// Returns each job's line, from a call that has the runner's limit of 1 GB.
+fn lines_of(project: &Project) -> Vec<String> {
+    let call = stet::Limits::new().memory(1 << 30).over(expand(project.folder(), "m.json"));
+    let jobs = stet::block_on(call).unwrap();
+    jobs.iter().map(|job| job.explain().unwrap().lines().next().unwrap().into()).collect()
+}
+
+/// Two million combinations, whose last axis is a thousand packages.
+fn with_packages(test_name: &str, exclusions: Vec<String>) -> Project {
+    let project = Project::new(test_name);
+    let digits: Vec<_> = (0..10).collect();
+    let packages: Vec<_> = (0..1000).map(|n| format!("p{n}")).collect();
+    let first = format!(r#""a": {digits:?}, "b": {digits:?}, "c": {digits:?}"#);
+    let axes = format!(r#"{{{first}, "build": ["b0", "b1"], "package": {packages:?}}}"#);
+    let exclude = exclusions.join(",");
+    project.write("m.json", &format!(r#"{{"axes": {axes}, "exclude": [{exclude}]}}"#));
+    project
+}
+
+#[test]
+fn two_of_a_thousand_packages_in_the_last_axis() {
+    let exclusions = (2..1000).map(|n| format!(r#"{{"package": "p{n}"}}"#));
+    let lines = lines_of(&with_packages("two-packages", exclusions.collect()));
+    assert_eq!(lines.len(), 4000);
+    assert_eq!(lines[0], "a=0 b=0 c=0 build=b0 package=p0");
+    assert_eq!(lines[1], "a=0 b=0 c=0 build=b0 package=p1");
+    assert_eq!(lines[2], "a=0 b=0 c=0 build=b1 package=p0");
+    assert_eq!(lines[3999], "a=9 b=9 c=9 build=b1 package=p1");
+}
+
+#[test]
+fn one_of_a_thousand_packages_for_each_build() {
+    let exclusions = (0..2).flat_map(|build| {
+        let others = (0..1000).filter(move |n| *n != build);
+        others.map(move |n| format!(r#"{{"build": "b{build}", "package": "p{n}"}}"#))
+    });
+    let lines = lines_of(&with_packages("package-for-each-build", exclusions.collect()));
+    assert_eq!(lines.len(), 2000);
+    assert_eq!(lines[0], "a=0 b=0 c=0 build=b0 package=p0");
+    assert_eq!(lines[1], "a=0 b=0 c=0 build=b1 package=p1");
+    assert_eq!(lines[1999], "a=9 b=9 c=9 build=b1 package=p1");
+}
