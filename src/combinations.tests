@@ -52,3 +52,32 @@ test "what one axis rules out takes no memory, wherever that axis is" (
   limits = tasks.Limits { memory: 4 << 20 }
   expect tasks.isolated(limits: limits, () => remaining(axes, exclusions).size) == expected
 }
+
+type Package = Int where 0 <= it < 200
+type Position = Int where 0 <= it < 5
+
+// Each build keeps two packages at most, so there are 400 combinations at most, among 40,000. If
+// the exclusions also name `os`, it's that axis which rules the others out when it comes later.
+test "an axis that keeps a few of its many values takes memory for just those, wherever it is" (
+  kept: [[Package; 2]; 2],
+  names_os: Bool,
+  package_at: Position,
+  os_at: Position,
+) {
+  digits = "0 1 2 3 4 5 6 7 8 9"
+  var axes: List<Axis> = [axis("a", digits), axis("b", digits), axis("build", "0 1")]
+  axes.insert(min(os_at, 3), axis("os", "linux"))
+  axes.insert(package_at, axis("package", List.filled_by(200, n => "{n}").join(" ")))
+
+  var lines = List<Text>(), expected = 0
+  os = if names_os { "os=linux" } else { "" }
+  for build, packages in kept {
+    for n in 0..200 {
+      if packages.has(n) { expected += 100 } else { lines.push("build={build} package={n} {os}") }
+    }
+  }
+
+  exclusions = entries(lines.map(line => line[..]))
+  limits = tasks.Limits { memory: 1 << 20 }
+  expect tasks.isolated(limits: limits, () => remaining(axes, exclusions).size) == expected
+}
