@@ -2,6 +2,8 @@
 
 mod common;
 
+use std::time::{Duration, Instant};
+
 use common::Project;
 use stet_matrix_merger::{expand, stet, Problem};
 
@@ -115,10 +117,12 @@ fn ten_thousand_files_that_each_have_a_default_and_a_job_of_its_own() {
     assert!(jobs.iter().all(|job| job.value("last").unwrap().as_deref() == Some("9999")));
 }
 
-/// Returns each job's line, from a call that has the runner's limit of 1 GB.
+/// Returns each job's line, from a call that has 1 GB and has to end within ten seconds.
 fn lines_of(project: &Project) -> Vec<String> {
     let call = stet::Limits::new().memory(1 << 30).over(expand(project.folder(), "m.json"));
+    let start = Instant::now();
     let jobs = stet::block_on(call).unwrap();
+    assert!(start.elapsed() < Duration::from_secs(10), "it took {:?}", start.elapsed());
     jobs.iter().map(|job| job.explain().unwrap().lines().next().unwrap().into()).collect()
 }
 
@@ -156,4 +160,22 @@ fn one_of_a_thousand_packages_for_each_build() {
     assert_eq!(lines[0], "a=0 b=0 c=0 build=b0 package=p0");
     assert_eq!(lines[1], "a=0 b=0 c=0 build=b1 package=p1");
     assert_eq!(lines[1999], "a=9 b=9 c=9 build=b1 package=p1");
+}
+
+#[test]
+fn one_of_180_features_at_a_time() {
+    let project = Project::new("one-feature");
+    let axes: Vec<_> = (0..180).map(|n| format!(r#""f{n}": ["off", "on"]"#)).collect();
+    let exclusions: Vec<_> = (0..180)
+        .flat_map(|n| (0..n).map(move |other| format!(r#"{{"f{n}": "on", "f{other}": "on"}}"#)))
+        .collect();
+    let (axes, exclude) = (axes.join(","), exclusions.join(","));
+    project.write("m.json", &format!(r#"{{"axes": {{{axes}}}, "exclude": [{exclude}]}}"#));
+
+    // The first job has every feature off, since there's no f180.
+    let line = |on| -> String {
+        let pair = |n| format!("f{n}={}", if n == on { "on" } else { "off" });
+        (0..180).map(pair).collect::<Vec<_>>().join(" ")
+    };
+    assert_eq!(lines_of(&project), (0..=180).rev().map(line).collect::<Vec<_>>());
 }
