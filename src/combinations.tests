@@ -81,3 +81,28 @@ test "an axis that keeps a few of its many values takes memory for just those, w
   limits = tasks.Limits { memory: 1 << 20 }
   expect tasks.isolated(limits: limits, () => remaining(axes, exclusions).size) == expected
 }
+
+// How one of the options is written.
+data Spelling { is_on_first: Bool, is_named_first: Bool }
+
+// Each pair of 80 options has an exclusion, which leaves 81 combinations. An option that's on needs
+// each later one to be off, or else each to be on.
+test "options that exclude one another take little time, however they're written" (
+  spellings: [Spelling; 80],
+  needs_later_on: Bool,
+) {
+  var axes = List<Axis>(), lines = List<Text>()
+  for n, spelling in spellings {
+    axes.push(axis("f{n}", if spelling.is_on_first { "on off" } else { "off on" }))
+    pair = "f{n}={if needs_later_on { "off" } else { "on" }}"
+    for earlier in 0..n {
+      lines.push(
+        if spelling.is_named_first { "{pair} f{earlier}=on" } else { "f{earlier}=on {pair}" }
+      )
+    }
+  }
+
+  exclusions = entries(lines.map(line => line[..]))
+  limits = tasks.Limits { cpu: :total(2s) }
+  expect tasks.isolated(limits: limits, () => remaining(axes, exclusions).size) == 81
+}
