@@ -1,9 +1,11 @@
 // Works out the combinations of axis values that the exclusions leave.
 
+import ./exclusion_index { ExclusionIndex }
 import ./job { Setting }
 import ./matrix { Axis, Entry }
 import ./rules {
-  all_differ, has_distinct_values, is_combination, is_from_axis, is_ruled_out, is_wanted,
+  all_differ, has_distinct_names, has_distinct_values, is_combination, is_from_axis, is_ruled_out,
+  is_wanted,
 }
 
 // A value for each axis, in the order of the axes.
@@ -11,6 +13,7 @@ pub type Combination = List<Setting>
 
 // The last axis varies fastest. A matrix with no axes has no combinations.
 pub fn remaining(axes: [Axis], exclusions: [Entry]) -> List<Combination> {
+  proved require has_distinct_names(axes)
   claim every combination in result { is_wanted(combination, axes, exclusions) }
   claim every wanted: Combination {
     if is_wanted(wanted, axes, exclusions) { result.has(wanted) }
@@ -18,130 +21,81 @@ pub fn remaining(axes: [Axis], exclusions: [Entry]) -> List<Combination> {
 
   claim if axes.all(axis => has_distinct_values(axis)) { all_differ(result) }
 
-  if axes.is_empty() { return [] }
+  // An exclusion with no keys would match every combination, but has no axis to be filed under.
+  if axes.is_empty() or exclusions.any(exclusion => exclusion.values.is_empty()) { return [] }
 
-  // Excluding after each axis means that what's already ruled out is never multiplied further.
+  index = ExclusionIndex.new(axes, exclusions)
   var combinations: List<Combination> = [[]]
-  for at, axis in axes {
-    invariant every combination in combinations { is_combination(combination, axes[..at]) }
-    invariant every wanted: Combination {
-      if is_wanted(wanted, axes, exclusions) { combinations.has(wanted[..at]) }
-    }
+  for at in 0..axes.size {
+    invariant are_beginnings(combinations, index, at)
 
-    // Looking ahead only pays before an axis that multiplies the combinations.
-    if axis.values.size > 1 {
-      drop_dead_ends(edit combinations, axes[at + 1..], exclusions)
-    }
-
-    combinations = with_axis(combinations, axis)
-    prove every wanted: Combination {
-      if is_wanted(wanted, axes, exclusions) { combinations.has(wanted[..at + 1]) }
-    }
-
-    combinations.retain(combination => not is_excluded(combination, exclusions))
+    combinations = with_axis(combinations, index, at)
   }
 
   combinations
 }
 
-// Drops each partial combination for which every value of some later axis is excluded. Otherwise it
-// would be multiplied by all the axes in between, only to be thrown away.
-fn drop_dead_ends(edit combinations: List<Combination>, later: [Axis], exclusions: [Entry]) {
-  claim every each in combinations { (old combinations).has(each) }
-  claim if all_differ(old combinations) { all_differ(combinations) }
-  claim every each in old combinations {
-    if can_be_completed(each, later, exclusions) { combinations.has(each) }
-  }
-
-  for axis in later {
-    invariant every each in old combinations {
-      if can_be_completed(each, later, exclusions) { combinations.has(each) }
-    }
-
-    naming = exclusions.filter(exclusion => exclusion.values.has(axis.name))
-    combinations.retain(combination => not is_dead_end(combination, axis, naming))
-  }
-}
-
-fn is_dead_end(combination: [Setting], axis: Axis, exclusions: [Entry]) -> Bool {
-  claim every whole: Combination {
-    if result and combination.is_prefix_of(whole) and has_value_of(whole, axis) {
-      is_ruled_out(whole, exclusions)
-    }
-  }
-
-  axis.values.all(listed => exclusions.any(exclusion => exclusion.values.all((key, value) => {
-    if key == axis.name { value == listed.value } else { has_setting(combination, key, value) }
-  })))
-}
-
-// The combination begins one that has a value of each later axis, and isn't excluded.
-spec fn can_be_completed(combination: [Setting], later: [Axis], exclusions: [Entry]) -> Bool {
-  any whole: Combination {
-    combination.is_prefix_of(whole)
-      and not is_ruled_out(whole, exclusions)
-      and every axis in later { has_value_of(whole, axis) }
-  }
-}
-
-spec fn has_value_of(settings: [Setting], axis: Axis) -> Bool {
-  any setting in settings { is_from_axis(setting, axis) }
-}
-
-fn with_axis(combinations: [Combination], axis: Axis) -> List<Combination> {
-  claim every each in result { is_extension(each, combinations, axis) }
-  claim every combination in combinations {
-    every setting: Setting {
-      if is_from_axis(setting, axis) { result.has(combination + [setting]) }
-    }
-  }
-
-  claim if has_distinct_values(axis) and all_differ(combinations) { all_differ(result) }
+fn with_axis(combinations: [Combination], index: ExclusionIndex, at: Int) -> List<Combination> {
+  proved require 0 <= at < index.axes.size and are_beginnings(combinations, index, at)
+  claim are_beginnings(result, index, at + 1)
 
   var longer = List<Combination>()
-  for at, combination in combinations {
-    invariant every each in longer { is_extension(each, combinations[..at], axis) }
+  for done, combination in combinations {
+    invariant every each in longer {
+      is_beginning(each, index, at + 1) and combinations[..done].has(each[..at])
+    }
 
-    longer.append(with_each_value(combination, axis))
+    invariant every wanted: Combination {
+      if is_wanted(wanted, index.axes, index.exclusions)
+          and combinations[..done].has(wanted[..at]) {
+        longer.has(wanted[..at + 1])
+      }
+    }
+
+    invariant if index.axes.all(axis => has_distinct_values(axis)) { all_differ(longer) }
+
+    longer.append(with_each_value(combination, index, at))
   }
 
   longer
 }
 
-fn with_each_value(combination: [Setting], axis: Axis) -> List<Combination> {
+// A dead end is never built, so it takes no memory and is never multiplied by later axes.
+fn with_each_value(combination: [Setting], index: ExclusionIndex, at: Int) -> List<Combination> {
+  proved require 0 <= at < index.axes.size and is_beginning(combination, index, at)
   claim every each in result {
-    each.size == combination.size + 1
-      and combination.is_prefix_of(each)
-      and is_from_axis(each[combination.size], axis)
+    is_beginning(each, index, at + 1) and each[..at] == combination
   }
 
-  claim every setting: Setting {
-    if is_from_axis(setting, axis) { result.has(combination + [setting]) }
+  claim every wanted: Combination {
+    if is_wanted(wanted, index.axes, index.exclusions) and wanted[..at] == combination {
+      result.has(wanted[..at + 1])
+    }
   }
 
-  claim if has_distinct_values(axis) { all_differ(result) }
+  claim if has_distinct_values(index.axes[at]) { all_differ(result) }
 
-  axis.values.map(
-    listed => combination
-      + [Setting { key: axis.name, value: listed.value, source: :axis(listed.file) }]
-  )
+  axis = index.axes[at]
+  axis.values.filter_map(listed => {
+    if index.is_dead_end(combination, listed.value) { return none }
+    combination + [Setting { key: axis.name, value: listed.value, source: :axis(listed.file) }]
+  })
 }
 
-// `longer` is one of the combinations, with a value of the axis added.
-spec fn is_extension(longer: [Setting], combinations: [Combination], axis: Axis) -> Bool {
-  longer.size > 0
-    and combinations.has(longer[..longer.size - 1])
-    and is_from_axis(longer[longer.size - 1], axis)
+// The settings are a value for each of the first `count` axes, and no exclusion matches them yet.
+spec fn is_beginning(settings: [Setting], index: ExclusionIndex, count: Int) -> Bool {
+  require 0 <= count <= index.axes.size
+
+  is_combination(settings, index.axes[..count]) and not is_ruled_out(settings, index.exclusions)
 }
 
-fn is_excluded(combination: [Setting], exclusions: [Entry]) -> Bool {
-  claim result == is_ruled_out(combination, exclusions)
+// Each combination that has to run begins with one of these, and with only one.
+spec fn are_beginnings(combinations: [Combination], index: ExclusionIndex, count: Int) -> Bool {
+  require 0 <= count <= index.axes.size
 
-  exclusions.any(exclusion => exclusion.values.all((key, value) => {
-    has_setting(combination, key, value)
-  }))
-}
-
-fn has_setting(combination: [Setting], key: Str, value: Str) -> Bool {
-  combination.any(setting => setting.key == key and setting.value == value)
+  (every each in combinations { is_beginning(each, index, count) })
+    and (every wanted: Combination {
+      if is_wanted(wanted, index.axes, index.exclusions) { combinations.has(wanted[..count]) }
+    })
+    and if index.axes.all(axis => has_distinct_values(axis)) { all_differ(combinations) }
 }

@@ -69,8 +69,10 @@ test "an axis that keeps a few of its many values takes memory for just those, w
   axes.insert(min(os_at, 3), axis("os", "linux"))
   axes.insert(package_at, axis("package", List.filled_by(200, n => "{n}").join(" ")))
 
+  // README.md leaves out what only two later axes rule out together.
+  are_both_later = axes[package_at..].count(axis => axis.name is "build" | "os") == 2
+  os = if names_os and not are_both_later { "os=linux" } else { "" }
   var lines = List<Text>(), expected = 0
-  os = if names_os { "os=linux" } else { "" }
   for build, packages in kept {
     for n in 0..200 {
       if packages.has(n) { expected += 100 } else { lines.push("build={build} package={n} {os}") }
@@ -78,7 +80,7 @@ test "an axis that keeps a few of its many values takes memory for just those, w
   }
 
   exclusions = entries(lines.map(line => line[..]))
-  limits = tasks.Limits { memory: 1 << 20 }
+  limits = tasks.Limits { memory: 1 << 20, cpu: :total(1s) }
   expect tasks.isolated(limits: limits, () => remaining(axes, exclusions).size) == expected
 }
 
@@ -105,4 +107,24 @@ test "options that exclude one another take little time, however they're written
   exclusions = entries(lines.map(line => line[..]))
   limits = tasks.Limits { cpu: :total(2s) }
   expect tasks.isolated(limits: limits, () => remaining(axes, exclusions).size) == 81
+}
+
+// The sixth key is never an axis, and the third value is never listed.
+type Pair = (Key, Value)
+type Key = Int where 0 <= it < 6
+type Value = Int where 0 <= it < 3
+type Pairs = List<Pair> where 1 <= it.size <= 3
+
+test "five axes leave what trying every exclusion on every combination does, in that order" (
+  drawn: List<Pairs>,
+) {
+  lines = drawn.map(pairs => pairs.map(((key, value)) => "k{key}={value}").join(" "))
+  exclusions = entries(lines.map(line => line[..]))
+  every_one = List.filled_by(32, n => List.filled_by(5, key => "k{key}={(n >> (4 - key)) & 1}"))
+  expected = every_one.filter(pairs => not exclusions.any(exclusion => {
+    exclusion.values.all((key, value) => pairs.has("{key}={value}"))
+  }))
+
+  found = remaining(List.filled_by(5, key => axis("k{key}", "0 1")), exclusions)
+  expect found.map(combination => line_of(combination)) == expected.map(pairs => pairs.join(" "))
 }

@@ -31,6 +31,8 @@ pub spec fn is_wanted(settings: [Setting], axes: [Axis], exclusions: [Entry]) ->
   axes.size > 0 and is_combination(settings, axes) and not is_ruled_out(settings, exclusions)
 }
 
+pub spec fn has_distinct_names(axes: [Axis]) -> Bool { axes.all_distinct(axis => axis.name) }
+
 pub spec fn has_distinct_values(axis: Axis) -> Bool {
   every i in 0..axis.values.size {
     every j in 0..i { axis.values[i].value != axis.values[j].value }
