@@ -179,3 +179,23 @@ fn one_of_180_features_at_a_time() {
     };
     assert_eq!(lines_of(&project), (0..=180).rev().map(line).collect::<Vec<_>>());
 }
+
+#[test]
+fn defaults_in_a_chain_of_1500_variants() {
+    let project = Project::new("chain-of-variants");
+    let names: Vec<_> = (0..1500).map(|n| format!("v{n}")).collect();
+    for (n, name) in names.iter().enumerate() {
+        let import = &names[n.saturating_sub(1)..n];
+        let include = format!(r#""include": [{{"os": "bsd", "rel": {n}}}]"#);
+        let defaults = format!(r#""defaults": {{"timeout": {n}}}"#);
+        project.write(name, &format!(r#"{{"import": {import:?}, {include}, {defaults}}}"#));
+    }
+
+    project.write("m.json", &format!(r#"{{"variants": {names:?}, "axes": {{"os": ["linux"]}}}}"#));
+    let combinations = (0..1500).map(|n| format!("os=linux timeout={n}"));
+    let own = (0..1500).map(|n| format!("os=bsd rel={n} timeout={n}"));
+    assert_eq!(lines_of(&project), combinations.chain(own).collect::<Vec<_>>());
+
+    let jobs = project.expand("m.json").unwrap();
+    assert_eq!(jobs.into_iter().filter_map(|job| job.variant).collect::<Vec<_>>(), names);
+}
