@@ -1,7 +1,7 @@
 // Gives a job the defaults for the keys that it lacks.
 
 import ./job { Job, Setting }
-import ./layout { Layout }
+import ./layout { Layout, bits_of }
 import ./matrix { Default }
 import ./rules {
   are_taken, defaults_if_in_all, defaults_in, defaults_in_all, has_key, is_filled_in,
@@ -26,12 +26,13 @@ pub fn common_to(layout: Layout, variants: [Int]) -> List<Setting> {
   if not layout.has_defaults { return [] }
   first = variants.min() else panic("each file is in a variant")
   files = layout.files_of(first)
+  bits = bits_of(variants)
   var common = List<Default>()
   for at, file in files {
     invariant common == files[..at].flat_map(each => defaults_if_in_all(layout, each, variants))
 
     given = layout.matrices[file].defaults
-    if not given.is_empty() and layout.is_in_all(file, variants) { common.extend(given) }
+    if not given.is_empty() and layout.is_in_all(file, bits) { common.extend(given) }
   }
 
   merge(common)

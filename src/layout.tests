@@ -24,6 +24,6 @@ test "a file applies to each variant whose matrix has it" {
 
 test "the files that are in all of some variants are the shared ones, and those that each owns" {
   layout = sample_layout()
-  expect layout.all_files().filter(file => layout.is_in_all(file, [0, 1])) == [1, 0, 3]
-  expect layout.all_files().filter(file => layout.is_in_all(file, [1])) == [1, 0, 3, 2]
+  expect layout.all_files().filter(file => layout.is_in_all(file, bits_of([0, 1]))) == [1, 0, 3]
+  expect layout.all_files().filter(file => layout.is_in_all(file, bits_of([1]))) == [1, 0, 3, 2]
 }
