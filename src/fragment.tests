@@ -65,7 +65,7 @@ test "defaults are one object, whose values are written as an include's are" {
   expect refusal(`{"defaults": {"timeout": null}}`) == "ci.json: defaults.timeout {not_a_value}"
   expect refusal(`{"defaults": {"flags": ["-g"]}}`) == "ci.json: defaults.flags {not_a_value}"
   expect refusal(`{"defaults": {"env": {}}}`) == "ci.json: defaults.env {not_a_value}"
-  expect refusal(`{"defaults": {"a": 1, "a": 2}}`) == "ci.json: has a duplicate key in an object"
+  expect refusal(`{"defaults": {"a": 1, "a": 2}}`) == "ci.json: has the duplicate key a in defaults"
 }
 
 test "a file that isn't one JSON object is refused" {
@@ -74,13 +74,43 @@ test "a file that isn't one JSON object is refused" {
   expect refusal([0xff]) == "ci.json: must be JSON in UTF-8"
   expect refusal("\{\n  \"axes\" 1")
     == "ci.json: must be JSON, but has a syntax error at line 2, column 10"
-  expect refusal(`{"axes": {"os": [1], "os": [2]}}`) == "ci.json: has a duplicate key in an object"
+}
+
+test "a comment that isn't closed, or a stray slash, is refused with its line and column" {
+  expect refusal(`{"include":[{"o":1}]} /* open`)
+    == "ci.json: has a comment that isn't closed, at line 1, column 23"
+  expect refusal(`{"axes":{"os":["a"/"b"]}}`)
+    == "ci.json: must be JSON, but has a syntax error at line 1, column 19"
+  expect parse("ci.json", `{"axes": {"os": ["a/b", "/*"]}} // done`).matrix.axes
+    == [axis("os", "a/b /*")]
+
+  // In a string, this begins no comment.
+  expect refusal(`["\u12/*"]`)
+    == "ci.json: must be JSON, but has a syntax error at line 1, column 7"
+}
+
+test "a key that's repeated is named, with its object" {
+  merged = """
+    \{"axes": \{
+      "os": ["linux"],
+      "cc": ["gcc"],
+      "os": ["mac"]}}
+    """
+  expect refusal(merged) == "ci.json: has the duplicate key os in axes"
+  expect refusal(`{"axes": {"os": [1], "os": [2]}}`) == "ci.json: has the duplicate key os in axes"
+  expect refusal(`{"include": [{"cc": "gcc"}, {"os": "bsd", "os": "mac"}]}`)
+    == "ci.json: has the duplicate key os in include[1]"
+  expect refusal(`{"axes": {"a": [1], "a": [2]}, "\u0061xes": {}}`)
+    == "ci.json: has the duplicate key axes in its outermost object"
+  expect refusal(`{"": {"a b": [{"x\n": 1, "x\n": 2}]}}`)
+    == `ci.json: has the duplicate key "x\n" in ""."a b"[0]`
 }
 
 test "half a surrogate pair is refused, since different halves would read as the same text" {
   contents = each(
     `{"axes": {"dir": ["\udc80", "\udc81"]}}`,
     `{"axes": {"\ud83d": [1]}}`,
+    `{"axes": {"\udc80": [1], "\udc81": [2]}}`,
     `{"exclude": [{"dir": "a\udc80"}]}`,
     `{"include": [{"\ude00\ud83d": 1}]}`,
     `{"import": ["\udc80.json"]}`,
