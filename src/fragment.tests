@@ -1,4 +1,6 @@
+import json
 import ./helpers { axis, defaults_of, entries }
+import ./quoting { word }
 
 fn refusal(contents: [u8]) -> Text {
   _ = parse("ci.json", contents) catch problem { return "{problem}" }
@@ -123,4 +125,91 @@ test "half a surrogate pair is refused, since different halves would read as the
 test "a whole surrogate pair is read, and so is what only looks like half of one" {
   fragment = parse("ci.json", `{"axes": {"a": ["\ud83d\ude00", "\\ud83d", "\ufffd"]}} // "\ud83d"`)
   expect fragment.matrix.axes == [axis("a", "\u{1f600} \\ud83d \u{fffd}")]
+}
+
+// What may stand between two parts of a file.
+table Gap       | text: Str {
+  space         | " "
+  tab           | "\t"
+  new_line      | "\n"
+  windows_line  | "\r\n"
+  line_comment  | "// é \" /*\n"
+  block_comment | "/* \u{1f600} // \" */"
+  long_comment  | "/** a\n é */"
+}
+
+table Mistake  | text: Str | reason: Str {
+  open_comment | "/* é"    | "has a comment that isn't closed,"
+  open_at_once | "/*/"     | "has a comment that isn't closed,"
+  slash        | "/ "      | "must be JSON, but has a syntax error"
+  other_mark   | "? "      | "must be JSON, but has a syntax error"
+}
+
+const tokens: List<Text> = [
+  `{`,
+  `"axes"`,
+  `:`,
+  `{`,
+  `"é/*"`,
+  `:`,
+  `[`,
+  `"//"`,
+  `,`,
+  `1`,
+  `]`,
+  `}`,
+  `}`,
+]
+
+type TokenCount = Int where 0 <= it <= 13
+
+test "wherever a file's syntax is broken, the refusal says truly how and where" (
+  gaps: [List<Gap>; 14],
+  tokens_before: TokenCount,
+  mistake: Mistake,
+  has_byte_order_mark: Bool,
+) {
+  var before = ""
+  for at in 0..=tokens_before {
+    if at > 0 { before.add(tokens[at - 1]) }
+    for gap in gaps[at] { before.add(gap.text) }
+  }
+
+  mark = if has_byte_order_mark { "\u{feff}" } else { "" }
+  lines = before.split('\n').list()
+  place = if lines.size == 1 and mistake == :other_mark {
+    "byte {before.size}"
+  } else {
+    "line {lines.size}, column {lines[lines.size - 1].char_count() + 1}"
+  }
+
+  expect refusal("{mark}{before}{mistake.text}{tokens[tokens_before..].join("")}")
+    == "ci.json: {mistake.reason} at {place}"
+}
+
+// One step down into a value. An item comes after this many others, which have no key twice.
+type Step = member(Text) | item(Others)
+type Others = Int where 0 <= it < 3
+type Steps = List<Step> where it.size <= 6
+
+test "whatever key is repeated, and however deep, the refusal names it and the way to it" (
+  key: Text,
+  part: Text,
+  steps: Steps,
+) {
+  innocent = "\{{json.quote(key)}: 0}"
+  var contents = "\{{json.quote(key)}: 1, {json.quote("{key}2")}: {innocent}, {json.quote(key)}: 3}"
+  var way = ""
+  for step in steps {
+    (outer, shown) = match step {
+      :member(name) => ("\{{json.quote(name)}: {contents}}", ".{word(name)}")
+      :item(others) => ("[{"{innocent},".repeat(others)}{contents}]", "[{others}]")
+    }
+
+    contents = outer
+    way = shown + way
+  }
+
+  expect refusal("\{{json.quote(part)}: {contents}}")
+    == "ci.json: has the duplicate key {word(key)} in {word(part)}{way}"
 }
