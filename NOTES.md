@@ -16,6 +16,7 @@ The ticket for defaults says that every job gets each default whose key it lacks
 8. Variants never mix. Each value in a variant's combination comes from the shared files or its own files, and only their exclusions can remove it.
 9. A default never replaces a value that an axis or an include gave.
 10. Defaults never add, remove or reorder jobs.
+11. A refusal never gives a reason that's false.
 
 ## Other rules
 - A value is a string, a number, `true` or `false`, and is compared and returned as its text. So `13` equals `"13"`, and `3.10` isn't `3.1`.
@@ -38,4 +39,5 @@ The ticket for defaults says that every job gets each default whose key it lacks
 - Symbolic links are followed while they stay in the folder. An absolute target has to begin with the folder's real path, or with the caller's name for it. That name means the folder that the call began in, even once it leads elsewhere. A linked file is named by where it really is, and its imports and variants are relative to that place. Two hard links to one file are two files.
 - Only the first problem is reported. The order is: a file that's missing or malformed, a cycle, a variant that's also shared, an own file that lists variants, and an exclusion. The variants that an own file lists are read too, so they can be missing or close a cycle. Of several cycles, one is named.
 - `explain` writes a key, a value or a file's name as a JSON string if it's empty, or has a space of any kind, an `=`, a quote or a character that's unsafe to print. Those that are unsafe are escaped, so none can add a line or disturb a terminal.
-- A refusal's text is one line. It quotes names as `explain` does, and escapes what's unsafe in the reason that a file is malformed. A `Problem`'s fields aren't escaped.
+- A refusal's text is one line. It quotes names as `explain` does, and escapes what's unsafe in the reason that a file is malformed. A `Problem`'s fields aren't escaped, but for the quoted names in the reason for a repeated key.
+- A repeated key is refused with the key and the way to its object, such as `include[1]`. Of several, an outer one is named first. A comment that isn't closed and a stray `/` are refused with a line and a column, which count characters from 1. So are other syntax errors, but on the first line they give a byte, counted from 0.

@@ -143,7 +143,7 @@ They take two things as given, which are only tested:
 - Which problem is named when there are several.
 - That combinations which one later axis rules out don't fill memory, wherever that axis is, and that shared entries aren't held once for each variant.
 - `explain`. Its text is read back and compared with generated jobs, and with values that look like lines of an explanation.
-- The wording of refusals. Generated ones are checked to be one line that's safe to print, and their names are read back.
+- The wording of refusals. Generated ones are checked to be one line that's safe to print, and their names are read back. Syntax errors and repeated keys are put in drawn places, and the refusal has to say just where.
 - That no file outside the project folder is read. The grant enforces this at run time, on every read. Tests try `..`, absolute names and symbolic links, including one that's swapped in late. A hard link inside the folder counts as a file inside it.
 - That a call's jobs all come from one folder. Tests switch its link, or replace it, at drawn points in a call, and switch a real link every millisecond.
 - The Rust caller, on real files, with calls from several threads at once.

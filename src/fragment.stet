@@ -2,6 +2,7 @@
 
 import json
 import ./matrix { Axis, AxisValue, Default, Entry, Matrix, Place }
+import ./mistakes
 import ./problem { Problem }
 import ./rules { are_listed_in, are_placed_in }
 
@@ -18,12 +19,10 @@ pub fn parse(file: Str, contents: [u8]) -> Fragment fails Problem {
   }
 
   {
-    document = json.parse_with(contents, json.Options { allow_comments: true })
+    document = json.parse_with(contents, mistakes.options)
     read_fragment(file, document.root())
   } catch error {
-    // The error's own text is meant for a log, and hides the keys that the author needs to see.
-    reason = if error.path.is_empty() { "{error.reason}" } else { "{error.path} {error.reason}" }
-    fail Problem.malformed(file: file, reason: reason)
+    fail Problem.malformed(file: file, reason: mistakes.reason_for(error, contents))
   }
 }
 
@@ -32,9 +31,7 @@ fn read_fragment(file: Str, root: json.Node) -> Fragment {
   root.deny_unknown_names(["import", "axes", "exclude", "include", "variants", "defaults"])
 
   // Every such half is read as U+FFFD, so values that differ would silently become one.
-  if json.has_lone_surrogate(root.json()) {
-    fail root.error("has an escape from \\ud800 to \\udfff that's only half of a character")
-  }
+  if json.has_lone_surrogate(root.json()) { fail root.error(mistakes.half_character) }
 
   Fragment {
     imports: read_names(root.at("import")),

@@ -62,6 +62,17 @@ fn each_misplaced_variant_has_a_problem_of_its_own() {
 }
 
 #[test]
+fn a_repeated_key_is_found_as_deep_as_a_file_may_nest() {
+    let project = Project::new("deep-duplicate");
+    project.write("ci.json", &format!(r#"{}{{"a": 1, "a": 2}}{}"#, "[".repeat(99), "]".repeat(99)));
+    let reason = format!("has the duplicate key a in {}", "[0]".repeat(99));
+    assert_eq!(
+        project.expand("ci.json"),
+        Err(Problem::Malformed { file: "ci.json".into(), reason })
+    );
+}
+
+#[test]
 fn a_cycle_arrives_as_its_files() {
     let project = Project::new("cycle");
     project.write("ci.json", r#"{"import": ["a.json"]}"#);
