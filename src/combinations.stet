@@ -76,10 +76,32 @@ fn with_each_value(combination: [Setting], index: ExclusionIndex, at: Int) -> Li
   claim if has_distinct_values(index.axes[at]) { all_differ(result) }
 
   axis = index.axes[at]
-  axis.values.filter_map(listed => {
-    if index.is_dead_end(combination, listed.value) { return none }
-    combination + [Setting { key: axis.name, value: listed.value, source: :axis(listed.file) }]
-  })
+  var longer = List<Combination>()
+  for done, listed in axis.values {
+    invariant every each in longer {
+      is_beginning(each, index, at + 1)
+        and each[..at] == combination
+        and any earlier in axis.values[..done] { earlier.value == each[at].value }
+    }
+
+    invariant every wanted: Combination {
+      if is_wanted(wanted, index.axes, index.exclusions) and wanted[..at] == combination {
+        every earlier in axis.values[..done] {
+          if wanted[at].value == earlier.value and wanted[at].source == :axis(earlier.file) {
+            longer.has(wanted[..at + 1])
+          }
+        }
+      }
+    }
+
+    invariant if has_distinct_values(axis) { all_differ(longer) }
+
+    if index.is_dead_end(combination, listed.value) { continue }
+    setting = Setting { key: axis.name, value: listed.value, source: :axis(listed.file) }
+    longer.push(combination + [setting])
+  }
+
+  longer
 }
 
 // The settings are a value for each of the first `count` axes, and no exclusion matches them yet.

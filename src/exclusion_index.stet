@@ -128,7 +128,7 @@ fn ExclusionIndex.any_matches(self, numbers: [Int], trial: Trial) -> Bool {
 }
 
 // `whole` has a value of every axis, and begins with the combination and then `next`.
-pub spec fn continues(whole: [Setting], combination: [Setting], next: Str, axes: [Axis]) -> Bool {
+spec fn continues(whole: [Setting], combination: [Setting], next: Str, axes: [Axis]) -> Bool {
   is_combination(whole, axes)
     and combination.is_prefix_of(whole)
     and combination.size < whole.size
