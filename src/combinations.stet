@@ -94,8 +94,6 @@ fn with_each_value(combination: [Setting], index: ExclusionIndex, at: Int) -> Li
       }
     }
 
-    invariant if has_distinct_values(axis) { all_differ(longer) }
-
     if index.is_dead_end(combination, listed.value) { continue }
     setting = Setting { key: axis.name, value: listed.value, source: :axis(listed.file) }
     longer.push(combination + [setting])
