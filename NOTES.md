@@ -1,9 +1,7 @@
 # Notes
 
 ## Open questions
-The ticket for defaults says that every job gets each default whose key it lacks. None of its cases has a default in a variant's own file.
-1. **Should one variant's default reach another variant's combinations?** That would break rule 8, so it doesn't. `shell: pwsh` in win.json's defaults never reaches a combination of linux.json.
-2. **Which own files' defaults should a job of its own get?** It has no variant, so it has no one set of merged files. For now it gets those of the files that all of its include's variants have. So a job from linux.json gets linux.json's defaults and not win.json's, and a job from a shared file gets neither's. That job has no timeout if only those two give one, so put a default that every job needs in a shared file. The other choices are every file's defaults, which would run FreeBSD with `shell: pwsh`, or only the shared files'.
+1. **Should every syntax error on a file's first line give a line and a column?** The ticket asks for them at an unclosed comment or a stray `/`, "as for other syntax errors". But on the first line, those others give a byte, counted from 0. The ticket doesn't ask to change them, so they still do.
 
 ## Rules that must always hold
 1. Every combination of my axes runs, once, unless I excluded it. With variants, every combination of every variant runs once in that variant.
@@ -13,7 +11,7 @@ The ticket for defaults says that every job gets each default whose key it lacks
 5. What a job says about its variant, and about where its values came from, is true.
 6. A cycle of imports, variants or both is refused, and I'm told just the files that form it.
 7. The jobs of one call all come from one project folder, and no file outside it is read.
-8. Variants never mix. Each value in a variant's combination comes from the shared files or its own files, and only their exclusions can remove it.
+8. Variants never mix. Each value in a variant's combination comes from the shared files or its own files, and only their exclusions can remove it. So a variant's default never reaches another variant's combinations.
 9. A default never replaces a value that an axis or an include gave.
 10. Defaults never add, remove or reorder jobs.
 11. A refusal never gives a reason that's false.
@@ -40,4 +38,4 @@ The ticket for defaults says that every job gets each default whose key it lacks
 - Only the first problem is reported. The order is: a file that's missing or malformed, a cycle, a variant that's also shared, an own file that lists variants, and an exclusion. The variants that an own file lists are read too, so they can be missing or close a cycle. Of several cycles, one is named.
 - `explain` writes a key, a value or a file's name as a JSON string if it's empty, or has a space of any kind, an `=`, a quote or a character that's unsafe to print. Those that are unsafe are escaped, so none can add a line or disturb a terminal.
 - A refusal's text is one line. It quotes names as `explain` does, and escapes what's unsafe in the reason that a file is malformed. A `Problem`'s fields aren't escaped, but for the quoted names in the reason for a repeated key.
-- A repeated key is refused with the key and the way to its object, such as `include[1]`. Of several, an outer one is named first. A comment that isn't closed and a stray `/` are refused with a line and a column, which count characters from 1. So are other syntax errors, but on the first line they give a byte, counted from 0.
+- A repeated key is refused with the key and the way to its object, such as `include[1]`. Of several, an outer one is named first. A comment that isn't closed and a stray `/` are refused with a line and a column, which count characters from 1. So are other syntax errors after the first line.

@@ -76,7 +76,13 @@ Windows keeps its 90, and the other two jobs get 30. The last is:
 
 1. A job gets each default whose key it lacks, after its other keys. If several files give one for a key, the last one merged sets its value.
 2. Defaults are filled in last, so they play no part in excluding or fitting. A default doesn't make its key an axis, though it may name one.
-3. A combination gets the defaults of its variant's files, and never another variant's. A job of its own gets those of the files that are in every variant that has its include. So put a default that every job needs in a shared file.
+3. A combination gets the defaults of its variant's files, and never another variant's. A job of its own gets those of the files that are in every variant that has its include, even one that's switched off. So put a default that every job needs in a shared file.
+
+## Watch out
+None of these is refused, or gives a warning.
+- **A default can complete a job of its own into a combination that was excluded.** Exclude `os: linux, cc: gcc`, and a job of its own with `cc: gcc` still runs on Linux if `os: linux` is a default.
+- **An exclusion sees only axis values, and never a value that an include adds.** If one variant has a `cc` axis and mac.json adds `cc: clang` by an include, a shared exclusion of `os: mac, cc: clang` removes nothing.
+- **A default in any of a variant's own files beats the top-level file's.** That goes even for a base file that only the variant imports, since own files are merged after the shared ones.
 
 ## From Rust
 Add `stet_matrix_merger = { path = "dist/rust" }` to your dependencies. The future runs on any executor, or on `stet::block_on`.
@@ -95,7 +101,7 @@ async fn show_jobs() -> Result<(), Box<dyn std::error::Error>> {
 
 A job's `kind`, `variant`, `settings` and `includes` hold what `explain` prints. `variant` is `None` for a job of its own, and in a project without variants. `value` reads a default as it does any other value, and its setting's `source` is `Source::Default(file)`. A bad matrix is a `stet::Error::Failed(Problem)`, such as `Problem::ImportCycle(files)`, `Problem::SharedVariant { variant, listed_by }` or `Problem::NestedVariants(file)`.
 
-**Set a memory limit, as above.** The library has no limit on jobs, and a few lines of axes can ask for more than the machine holds. 100,000 jobs of five axes take about half a second and 275 MB, or 6 seconds with 1,000 exclusions and 1,000 includes. The limit doesn't bound time, which grows with the combinations times the exclusions and includes. Even a few jobs can reach the limit, if most combinations are only ruled out by two or more late axes together. List such axes first. Each variant goes through the shared entries and defaults again, and 10,000 variants of ten jobs each take about a second.
+**Set a memory limit, as above.** The library has no limit on jobs, and a few lines of axes can ask for more than the machine holds. 100,000 jobs of five axes take about half a second and 275 MB, or 4 seconds with 1,000 exclusions and 1,000 includes. The limit doesn't bound time, which grows with the combinations times the includes. Exclusions are looked up by their values, so they usually cost little: 180 options that exclude one another take a fifth of a second. Even a few jobs can reach the limit, if most combinations are only ruled out by two or more late axes together. List such axes first. Each variant goes through the shared entries and defaults again, and 10,000 variants of ten jobs each take about a second. So do 1,500 that each import the one before, though such a chain's time grows at least with the square of its length.
 
 **The call blocks the thread that polls it,** both as it reads the files and as it lists the jobs. So a timeout around the future can't stop it. If that thread has other work, make the call on another, as with Tokio's `spawn_blocking` and `stet::block_on`.
 
@@ -141,7 +147,8 @@ They take two things as given, which are only tested:
 - The order of the variants, of the combinations in each, and of each job's keys, and which own file's includes come first among the jobs of their own. Generated projects, with and without variants, are compared with a plain model, order included. They're also compared with themselves without their defaults, which have to leave the jobs in the same order.
 - That a file's imports are merged in the order that it lists them. That order decides whose include or default wins when two unrelated imports give the same key.
 - Which problem is named when there are several.
-- That combinations which one later axis rules out don't fill memory, wherever that axis is, and that shared entries aren't held once for each variant.
+- That combinations which one later axis rules out don't fill memory, wherever that axis is and whether or not it keeps some of its values. That shared entries aren't held once for each variant.
+- That options which exclude one another, and defaults in a chain of variants, take little time.
 - `explain`. Its text is read back and compared with generated jobs, and with values that look like lines of an explanation.
 - The wording of refusals. Generated ones are checked to be one line that's safe to print, and their names are read back. Syntax errors and repeated keys are put in drawn places, and the refusal has to say just where.
 - That no file outside the project folder is read. The grant enforces this at run time, on every read. Tests try `..`, absolute names and symbolic links, including one that's swapped in late. A hard link inside the folder counts as a file inside it.

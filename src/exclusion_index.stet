@@ -102,12 +102,9 @@ pub fn ExclusionIndex.is_dead_end(self, combination: [Setting], next: Str) -> Bo
   }
 
   @excludes(Trial { combination, next, at: combination.size, value: next }) or @closable.any(at => {
-    at > combination.size and @axes[at].values.all(listed => @excludes(Trial {
-      combination,
-      next,
-      at,
-      value: listed.value,
-    }))
+    at > combination.size and @axes[at].values.all(listed => {
+      @excludes(Trial { combination, next, at, value: listed.value })
+    })
   })
 }
 

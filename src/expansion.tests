@@ -127,3 +127,12 @@ test "an own include makes no job once all of its variants are switched off, but
   // A variant with no axes has no combinations either, but it isn't switched off.
   expect variant_lines(matrices, [[3, 1], [3]]) == ["-: task=lint", "-: os=bsd"]
 }
+
+test "an exclusion never sees a value that an include adds" {
+  matrices = [
+    Matrix { exclusions: entries(["os=mac cc=clang"]) },
+    Matrix { axes: [axis("os", "linux"), axis("cc", "gcc")] },
+    Matrix { axes: [axis("os", "mac")], includes: entries(["cc=clang"]) },
+  ]
+  expect variant_lines(matrices, [[1], [2]]) == ["v0: os=linux cc=gcc", "v1: os=mac cc=clang"]
+}

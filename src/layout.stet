@@ -91,7 +91,7 @@ pub fn Layout.variants_with(self, file: Int) -> List<Int> {
   if @is_own(file) { @owners[file] } else { List.filled_by(@variants.size, variant => variant) }
 }
 
-// Bits are compared 64 at a time, since this may be asked of each file for each other's variants.
+// In a chain of variants this is asked once for each pair of files, so it compares 64 at a time.
 pub fn Layout.is_in_all(self, file: Int, variants: BitSet) -> Bool {
   claim if @shared_files.has(file) or @own_files.has(file) {
     if (every variant: Int {

@@ -128,3 +128,19 @@ test "a job of its own merges the files as the first of its variants does" {
   write("y.json", `{"defaults": {"y": 1, "timeout": 20}}`)
   expect lines() == ["task=lint x=1 timeout=20 y=1"]
 }
+
+test "a default can complete a job of its own into a combination that was excluded" {
+  write(
+    "m.json",
+    `{"axes": {"os": ["linux"], "cc": ["gcc", "clang"]}, "defaults": {"os": "linux"}, `
+      + `"exclude": [{"os": "linux", "cc": "gcc"}], "include": [{"cc": "gcc"}]}`,
+  )
+  expect lines() == ["os=linux cc=clang", "cc=gcc os=linux"]
+}
+
+test "a default in a file that only a variant imports beats the top-level file's" {
+  write("m.json", `{"variants": ["a.json"], "defaults": {"timeout": 30}}`)
+  write("a.json", `{"import": ["base.json"], "axes": {"os": ["linux"]}}`)
+  write("base.json", `{"defaults": {"timeout": 10}}`)
+  expect lines() == ["os=linux timeout=10"]
+}
