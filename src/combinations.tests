@@ -93,6 +93,7 @@ test "options that exclude one another take little time, however they're written
   spellings: [Spelling; 80],
   needs_later_on: Bool,
 ) {
+  set_time_limit(120s)
   var axes = List<Axis>(), lines = List<Text>()
   for n, spelling in spellings {
     axes.push(axis("f{n}", if spelling.is_on_first { "on off" } else { "off on" }))

@@ -10,6 +10,7 @@ test "the defaults that many variants have in common take little time, in any or
   ranks: [u8; releases],
   has_gap: Bool,
 ) {
+  set_time_limit(120s)
   order = List.filled_by(releases, n => n + 1).sorted_by(release => ranks[release - 1])
   matrices = List.filled_by(releases + 1, file => Matrix { defaults: defaults_of("last={file}") })
   layout = with_variants(matrices, order.map(release => {
