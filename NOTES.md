@@ -1,8 +1,5 @@
 # Notes
 
-## Open questions
-1. **Should every syntax error on a file's first line give a line and a column?** The ticket asks for them at an unclosed comment or a stray `/`, "as for other syntax errors". But on the first line, those others give a byte, counted from 0. The ticket doesn't ask to change them, so they still do.
-
 ## Rules that must always hold
 1. Every combination of my axes runs, once, unless I excluded it. With variants, every combination of every variant runs once in that variant.
 2. A combination that I excluded doesn't run, unless an include of mine asks for it again as a job of its own.
@@ -38,4 +35,4 @@
 - Only the first problem is reported. The order is: a file that's missing or malformed, a cycle, a variant that's also shared, an own file that lists variants, and an exclusion. The variants that an own file lists are read too, so they can be missing or close a cycle. Of several cycles, one is named.
 - `explain` writes a key, a value or a file's name as a JSON string if it's empty, or has a space of any kind, an `=`, a quote or a character that's unsafe to print. Those that are unsafe are escaped, so none can add a line or disturb a terminal.
 - A refusal's text is one line. It quotes names as `explain` does, and escapes what's unsafe in the reason that a file is malformed. A `Problem`'s fields aren't escaped, but for the quoted names in the reason for a repeated key.
-- A repeated key is refused with the key and the way to its object, such as `include[1]`. Of several, an outer one is named first. A comment that isn't closed and a stray `/` are refused with a line and a column, which count characters from 1. So are other syntax errors after the first line.
+- A repeated key is refused with the key and the way to its object, such as `include[1]`. Of several, an outer one is named first. A comment that isn't closed and a stray `/` are refused with a line and a column, which count characters from 1. So are other syntax errors after the first line. On the first line, those give a byte, counted from 0.
