@@ -1,5 +1,5 @@
 import system { FakeDisk }
-import ./src/helpers { line_of }
+import ./src/helpers { expect_all_or_refusal, lines }
 import ./src/problem { Reference }
 
 fn sample_disk() -> FakeDisk {
@@ -24,8 +24,6 @@ const sample_jobs: List<Text> = [
   "os=mac cc=14 jobs=8",
   "cc=15",
 ]
-
-fn lines(jobs: [Job]) -> List<Text> { jobs.map(job => line_of(job.settings)) }
 
 fn refusal(top_file: Str) -> Text {
   _ = expand("repo", top_file) catch problem { return "{problem}" }
@@ -56,16 +54,7 @@ test "a project folder that can't be found is blamed on the top-level file" {
 }
 
 test "whichever call to the disk fails, the answer is a refusal and never fewer jobs" {
-  // Each pass lets one more call through, until the failure is left unused.
-  var calls = 0
-  while Fs.failing_calls.is_empty() {
-    Fs.failing_calls = [calls]
-    calls += 1
-    jobs = expand("repo", "ci.json") catch :unreadable(_, _) { continue }
-    expect lines(jobs) == sample_jobs
-  }
-
-  expect calls > 3
+  expect_all_or_refusal(sample_jobs, () => lines(expand("repo", "ci.json")))
 }
 
 test "a name in a refusal can't add a line or disturb a terminal" {

@@ -1,7 +1,7 @@
 import tasks
 import ./helpers { axis, entries, line_of }
 
-fn left_by(exclusions: [Str]) -> List<Text> {
+fn left_by(exclusions: [Text]) -> List<Text> {
   axes = [axis("os", "linux mac"), axis("cc", "gcc clang")]
   remaining(axes, entries(exclusions)).map(combination => line_of(combination))
 }
@@ -23,7 +23,7 @@ test "what's excluded early isn't multiplied by later axes" {
   names = List.filled_by(40, n => "flag{n}")
   axes = names.map(name => axis(name, "on off"))
   lines = names.map(name => "{name}=on")
-  expect remaining(axes, entries(lines.map(line => line[..]))).size == 1
+  expect remaining(axes, entries(lines)).size == 1
 }
 
 type Flag = Int where 0 <= it < 32
@@ -48,7 +48,7 @@ test "what one axis rules out takes no memory, wherever that axis is" (
     expected += count
   }
 
-  exclusions = entries(lines.map(line => line[..]))
+  exclusions = entries(lines)
   limits = tasks.Limits { memory: 4 << 20 }
   expect tasks.isolated(limits: limits, () => remaining(axes, exclusions).size) == expected
 }
@@ -79,7 +79,7 @@ test "an axis that keeps a few of its many values takes memory for just those, w
     }
   }
 
-  exclusions = entries(lines.map(line => line[..]))
+  exclusions = entries(lines)
   limits = tasks.Limits { memory: 1 << 20, cpu: :total(1s) }
   expect tasks.isolated(limits: limits, () => remaining(axes, exclusions).size) == expected
 }
@@ -105,7 +105,7 @@ test "options that exclude one another take little time, however they're written
     }
   }
 
-  exclusions = entries(lines.map(line => line[..]))
+  exclusions = entries(lines)
   limits = tasks.Limits { cpu: :total(2s) }
   expect tasks.isolated(limits: limits, () => remaining(axes, exclusions).size) == 81
 }
@@ -120,7 +120,7 @@ test "five axes leave what trying every exclusion on every combination does, in 
   drawn: List<Pairs>,
 ) {
   lines = drawn.map(pairs => pairs.map(((key, value)) => "k{key}={value}").join(" "))
-  exclusions = entries(lines.map(line => line[..]))
+  exclusions = entries(lines)
   every_one = List.filled_by(32, n => List.filled_by(5, key => "k{key}={(n >> (4 - key)) & 1}"))
   expected = every_one.filter(pairs => not exclusions.any(exclusion => {
     exclusion.values.all((key, value) => pairs.has("{key}={value}"))

@@ -1,19 +1,15 @@
-import ./helpers { axis, entries, line_of, with_variants, without_variants }
-import ./matrix { Matrix, Place }
+import ./helpers { axis, entries, lines, place, variant_lines, with_variants, without_variants }
+import ./matrix { Matrix }
 
 fn jobs_in(matrix: Matrix) -> List<Job> { jobs_of(merging.merge(without_variants([matrix]))) }
 
-fn two_by_two(exclusions: [Str], includes: [Str]) -> List<Job> {
+fn two_by_two(exclusions: [Text], includes: [Text]) -> List<Job> {
   jobs_in(Matrix {
     axes: [axis("os", "linux mac"), axis("cc", "gcc clang")],
     exclusions: entries(exclusions),
     includes: entries(includes),
   })
 }
-
-fn lines(jobs: [Job]) -> List<Text> { jobs.map(job => line_of(job.settings)) }
-
-fn place(index: Size) -> Place { Place { file: "ci.json", index } }
 
 test "an include adds its extra keys to every combination that it fits, and makes no job" {
   expect lines(two_by_two([], ["os=linux coverage=on"])) == [
@@ -61,10 +57,8 @@ test "with no combinations, each include is a job" {
   expect jobs_in(Matrix {}).is_empty()
 }
 
-// Each job's line, after its variant's name or a dash.
-fn variant_lines(matrices: [Matrix], own: [List<Int>]) -> List<Text> {
-  jobs = jobs_of(merging.merge(with_variants(matrices, own)))
-  jobs.map(job => "{job.variant else "-"}: {line_of(job.settings)}")
+fn jobs_with_variants(matrices: [Matrix], own: [List<Int>]) -> List<Job> {
+  jobs_of(merging.merge(with_variants(matrices, own)))
 }
 
 test "each variant has its own combinations, and its entries touch no other's" {
@@ -73,7 +67,7 @@ test "each variant has its own combinations, and its entries touch no other's" {
     Matrix { exclusions: entries(["build=debug"]), includes: entries(["timeout=60"]) },
     Matrix {},
   ]
-  expect variant_lines(matrices, [[1], [2]]) == [
+  expect variant_lines(jobs_with_variants(matrices, [[1], [2]])) == [
     "v0: build=release timeout=60",
     "v1: build=debug timeout=30",
     "v1: build=release timeout=30",
@@ -87,7 +81,7 @@ test "an include is one job of its own, and only if it fits in none of its varia
     Matrix { axes: [axis("os", "linux")], includes: entries(["os=mac"]) },
     Matrix { includes: entries(["os=plan9"]) },
   ]
-  expect variant_lines(matrices, [[3, 2], [1, 3]]) == [
+  expect variant_lines(jobs_with_variants(matrices, [[3, 2], [1, 3]])) == [
     "v0: os=linux", "v1: os=mac arm=yes", "-: os=bsd", "-: os=plan9", "-: os=mac", "-: os=linux",
   ]
 }
@@ -101,7 +95,7 @@ test "an entry removes nothing and fits nothing in a variant that lacks one of i
     Matrix { axes: [axis("cc", "gcc")] },
     Matrix { axes: [axis("toolset", "v142 v143")] },
   ]
-  expect variant_lines(matrices, [[1], [2]])
+  expect variant_lines(jobs_with_variants(matrices, [[1], [2]]))
     == ["v0: cc=gcc", "v1: toolset=v143 sdk=11", "-: cc=gcc toolset=v143"]
 }
 
@@ -111,7 +105,8 @@ test "an axis of a variant that an include doesn't apply to is only an extra key
     Matrix { axes: [axis("cc", "gcc")], includes: entries(["toolset=gnu"]) },
     Matrix { axes: [axis("toolset", "v143")] },
   ]
-  expect variant_lines(matrices, [[1], [2]]) == ["v0: cc=gcc toolset=gnu", "v1: toolset=v143"]
+  expect variant_lines(jobs_with_variants(matrices, [[1], [2]]))
+    == ["v0: cc=gcc toolset=gnu", "v1: toolset=v143"]
 }
 
 test "an own include makes no job once all of its variants are switched off, but a shared one does" {
@@ -121,11 +116,12 @@ test "an own include makes no job once all of its variants are switched off, but
     Matrix { axes: [axis("os", "linux")] },
     Matrix { includes: entries(["os=bsd"]) },
   ]
-  expect variant_lines(matrices, [[3, 1]]) == ["-: task=lint"]
-  expect variant_lines(matrices, [[3, 1], [3, 2]]) == ["v1: os=linux task=lint", "-: os=bsd"]
+  expect variant_lines(jobs_with_variants(matrices, [[3, 1]])) == ["-: task=lint"]
+  expect variant_lines(jobs_with_variants(matrices, [[3, 1], [3, 2]]))
+    == ["v1: os=linux task=lint", "-: os=bsd"]
 
   // A variant with no axes has no combinations either, but it isn't switched off.
-  expect variant_lines(matrices, [[3, 1], [3]]) == ["-: task=lint", "-: os=bsd"]
+  expect variant_lines(jobs_with_variants(matrices, [[3, 1], [3]])) == ["-: task=lint", "-: os=bsd"]
 }
 
 test "an exclusion never sees a value that an include adds" {
@@ -134,5 +130,6 @@ test "an exclusion never sees a value that an include adds" {
     Matrix { axes: [axis("os", "linux"), axis("cc", "gcc")] },
     Matrix { axes: [axis("os", "mac")], includes: entries(["cc=clang"]) },
   ]
-  expect variant_lines(matrices, [[1], [2]]) == ["v0: os=linux cc=gcc", "v1: os=mac cc=clang"]
+  expect variant_lines(jobs_with_variants(matrices, [[1], [2]]))
+    == ["v0: os=linux cc=gcc", "v1: os=mac cc=clang"]
 }

@@ -1,4 +1,4 @@
-fn place(index: Size) -> Place { Place { file: "ci.json", index } }
+import ./helpers { place }
 
 fn covered_job() -> Job {
   Job {

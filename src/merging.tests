@@ -44,7 +44,7 @@ test "an exclusion of something that isn't an axis is refused, even if an includ
 }
 
 // A shared file, and one own file for each of two variants, with these exclusions.
-fn two_systems(everywhere: [Str], on_linux: [Str]) -> Merged {
+fn two_systems(everywhere: [Text], on_linux: [Text]) -> Merged {
   merge(
     with_variants(
       [

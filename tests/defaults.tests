@@ -2,7 +2,7 @@
 
 import system { FakeDisk }
 import ../matrix_merger
-import ../src/helpers { line_of }
+import ../src/helpers { lines }
 import ../src/job { Job }
 import ../src/matrix { Place }
 
@@ -12,8 +12,6 @@ fn write(file: Str, contents: Str) { Fs.write_file("repo/{file}", contents) }
 
 fn jobs() -> List<Job> { matrix_merger.expand("repo", "m.json") }
 
-fn lines() -> List<Text> { jobs().map(job => line_of(job.settings)) }
-
 test "a later file's default wins, and an include wins over both" {
   write(
     "m.json",
@@ -21,7 +19,7 @@ test "a later file's default wins, and an include wins over both" {
       + `"include": [{"os": "windows", "timeout": 90}, {"os": "freebsd"}]}`,
   )
   write("base.json", `{"defaults": {"timeout": 10, "retries": 1}}`)
-  expect lines() == [
+  expect lines(jobs()) == [
     "os=linux timeout=30 retries=1",
     "os=windows timeout=90 retries=1",
     "os=freebsd timeout=30 retries=1",
@@ -42,7 +40,7 @@ test "a default that names an axis matters only to the jobs that lack it" {
     `{"axes": {"os": ["linux"], "cc": ["gcc", "clang"]}, `
       + `"defaults": {"os": "linux", "cc": "gcc"}, "include": [{"cc": "gcc-15"}]}`,
   )
-  expect lines() == ["os=linux cc=gcc", "os=linux cc=clang", "cc=gcc-15 os=linux"]
+  expect lines(jobs()) == ["os=linux cc=gcc", "os=linux cc=clang", "cc=gcc-15 os=linux"]
   expect jobs()[..2].all(job => job.settings.all(setting => setting.source == :axis("m.json")))
   expect jobs()[2].kind == :standalone
 }
@@ -50,7 +48,7 @@ test "a default that names an axis matters only to the jobs that lack it" {
 test "a default plays no part in fitting or excluding" {
   parts = `"axes": {"os": ["linux"]}, "defaults": {"shell": "sh"}, "include": [{"shell": "bash"}]`
   write("m.json", "\{{parts}}")
-  expect lines() == ["os=linux shell=bash"]
+  expect lines(jobs()) == ["os=linux shell=bash"]
   write("m.json", "\{{parts}, \"exclude\": [\{\"shell\": \"sh\"}]}")
   expect jobs() fails :unknown_axis(Place { file: "m.json", index: 0 }, "shell")
 }
@@ -65,7 +63,7 @@ test "defaults alone make no job, and empty ones change none" {
       `{"axes": {"os": ["linux"]}, "defaults": null}`,
     ),
   )
-  expect lines() == ["os=linux"]
+  expect lines(jobs()) == ["os=linux"]
 }
 
 test "a file with bad defaults is malformed" {
@@ -79,14 +77,14 @@ test "an empty value is still a value, so no default replaces it" {
     "m.json",
     `{"axes": {"a": [""]}, "include": [{"b": ""}], "defaults": {"a": 1, "b": 2, "c": ""}}`,
   )
-  expect lines() == ["a= b= c="]
+  expect lines(jobs()) == ["a= b= c="]
 }
 
 test "shared defaults reach every variant, and the jobs of their own" {
   write("m.json", `{"variants": ["a.json", "b.json"], "defaults": {"timeout": 30}}`)
   write("a.json", `{"axes": {"os": ["linux"]}, "include": [{"os": "alpine"}]}`)
   write("b.json", `{"axes": {"os": ["windows"]}, "include": [{"timeout": 60}]}`)
-  expect lines() == ["os=linux timeout=30", "os=windows timeout=60", "os=alpine timeout=30"]
+  expect lines(jobs()) == ["os=linux timeout=30", "os=windows timeout=60", "os=alpine timeout=30"]
   expect jobs().map(job => job.variant else "-") == ["a.json", "b.json", "-"]
   expect jobs()[2].kind == :standalone
 }
@@ -95,7 +93,7 @@ test "a variant's defaults override the shared ones, and reach no other variant"
   write("m.json", `{"variants": ["a.json", "b.json"], "defaults": {"timeout": 30, "cc": "cl"}}`)
   write("a.json", `{"axes": {"os": ["linux"], "cc": ["gcc"]}}`)
   write("b.json", `{"axes": {"os": ["windows"]}, "defaults": {"shell": "pwsh", "timeout": 60}}`)
-  expect lines() == ["os=linux cc=gcc timeout=30", "os=windows timeout=60 cc=cl shell=pwsh"]
+  expect lines(jobs()) == ["os=linux cc=gcc timeout=30", "os=windows timeout=60 cc=cl shell=pwsh"]
   expect jobs()[1].settings[1..].map(setting => setting.source)
     == [:default("b.json"), :default("m.json"), :default("b.json")]
 }
@@ -116,7 +114,7 @@ test "a job of its own gets the defaults that all of its include's variants have
   )
   write("mac.json", `{"import": ["unix.json"], "axes": {"os": ["mac"]}, "defaults": {"sdk": 15}}`)
   write("win.json", `{"axes": {"os": ["windows"]}, "defaults": {"shell": "pwsh"}}`)
-  expect lines().last_items(3)
+  expect lines(jobs()).last_items(3)
     == ["os=dos timeout=30", "os=bsd timeout=30 shell=sh", "os=alpine timeout=10 shell=sh"]
 }
 
@@ -126,7 +124,7 @@ test "a job of its own merges the files as the first of its variants does" {
   write("b.json", `{"import": ["y.json", "x.json"]}`)
   write("x.json", `{"defaults": {"x": 1, "timeout": 10}}`)
   write("y.json", `{"defaults": {"y": 1, "timeout": 20}}`)
-  expect lines() == ["task=lint x=1 timeout=20 y=1"]
+  expect lines(jobs()) == ["task=lint x=1 timeout=20 y=1"]
 }
 
 test "a default can complete a job of its own into a combination that was excluded" {
@@ -135,12 +133,12 @@ test "a default can complete a job of its own into a combination that was exclud
     `{"axes": {"os": ["linux"], "cc": ["gcc", "clang"]}, "defaults": {"os": "linux"}, `
       + `"exclude": [{"os": "linux", "cc": "gcc"}], "include": [{"cc": "gcc"}]}`,
   )
-  expect lines() == ["os=linux cc=clang", "cc=gcc os=linux"]
+  expect lines(jobs()) == ["os=linux cc=clang", "cc=gcc os=linux"]
 }
 
 test "a default in a file that only a variant imports beats the top-level file's" {
   write("m.json", `{"variants": ["a.json"], "defaults": {"timeout": 30}}`)
   write("a.json", `{"import": ["base.json"], "axes": {"os": ["linux"]}}`)
   write("base.json", `{"defaults": {"timeout": 10}}`)
-  expect lines() == ["os=linux timeout=10"]
+  expect lines(jobs()) == ["os=linux timeout=10"]
 }

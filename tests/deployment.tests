@@ -4,7 +4,8 @@ import file_details
 import io
 import system { At, FakeDisk }
 import ../matrix_merger
-import ../src/helpers { line_of }
+import ../src/helpers { lines }
+import ../src/job { Job }
 
 with Fs, Disk, FileInfo, FileControl = FakeDisk.new()
 
@@ -64,10 +65,8 @@ fn link(target: Str, at: Str) {
   file_details.make_symlink(system.any_path(target), system.any_path(at))
 }
 
-fn lines(project: Str, switch_at: List<Int>) -> List<Text> {
-  with Fs, FileInfo = Deployment { switch_at } {
-    matrix_merger.expand(project, "m.json").map(job => line_of(job.settings))
-  }
+fn jobs_during_switches(project: Str, switch_at: List<Int>) -> List<Job> {
+  with Fs, FileInfo = Deployment { switch_at } { matrix_merger.expand(project, "m.json") }
 }
 
 const first: List<Text> = ["near=1.1 far=1.1 variant=1 top=1"]
@@ -84,14 +83,18 @@ test "however often the link is switched, the jobs are those of one release" (
   write_release("r2{below}", "current{below}", 2)
   link("r1", "current")
   link("r2", "next")
-  expect lines("current{below}", []) == first
-  expect [first, second].has(lines("current{below}", switch_at.map(look => Int(look))))
+  expect lines(jobs_during_switches("current{below}", [])) == first
+  jobs = jobs_during_switches("current{below}", switch_at.map(look => Int(look)))
+  expect [first, second].has(lines(jobs))
 }
 
 test "if the folder itself is replaced, the jobs are those of one release, or it's refused" {
   below = each("", "/ci")
   write_release("current{below}", "current{below}", 1)
   write_release("next{below}", "current{below}", 2)
-  found = lines("current{below}", [each(0..40)]) catch :unreadable(_, :changed) { return }
-  expect [first, second].has(found)
+  jobs = jobs_during_switches("current{below}", [each(0..40)]) catch :unreadable(_, :changed) {
+    return
+  }
+
+  expect [first, second].has(lines(jobs))
 }

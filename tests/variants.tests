@@ -3,7 +3,7 @@
 import file_details
 import system { FakeDisk }
 import ../matrix_merger
-import ../src/helpers { line_of }
+import ../src/helpers { expect_all_or_refusal, variant_lines }
 import ../src/job { Job }
 import ../src/matrix { Place }
 import ../src/problem { Reference }
@@ -39,10 +39,6 @@ const seven_jobs: List<Text> = [
 
 fn jobs() -> List<Job> { matrix_merger.expand("repo", "m.json") }
 
-fn lines() -> List<Text> {
-  jobs().map(job => "{job.variant else "-"}: {line_of(job.settings)}")
-}
-
 fn contents_of(file: Str) -> Text { Fs.files["repo/{file}"].utf8_lossy() }
 
 fn add_part(file: Str, part: Str) {
@@ -55,7 +51,7 @@ fn add_after(file: Str, last: Str, items: Str) {
 }
 
 test "each variant keeps its axes and entries to itself" {
-  expect lines() == seven_jobs
+  expect variant_lines(jobs()) == seven_jobs
   expect jobs()[4].includes
     == [Place { file: "m.json", index: 0 }, Place { file: "ci/win.json", index: 0 }]
   expect jobs()[4].explain() == """
@@ -73,7 +69,7 @@ test "each variant keeps its axes and entries to itself" {
 test "a shared entry may name one variant's axis, and then leaves the others alone" {
   add_part("m.json", `"exclude": [{"cc": "clang"}]`)
   add_after("m.json", "30}", `{"toolset": "v143", "sdk": 11}, {"os": "freebsd"}`)
-  expect lines() == [
+  expect variant_lines(jobs()) == [
     "ci/linux.json: build=debug os=linux cc=gcc timeout=30",
     "ci/linux.json: build=release os=linux cc=gcc timeout=30",
     "ci/win.json: build=debug os=windows toolset=v143 timeout=60 sdk=11 shell=pwsh",
@@ -85,12 +81,12 @@ test "a shared entry may name one variant's axis, and then leaves the others alo
 
 test "a variant that's switched off leaves no job behind" {
   add_part("m.json", `"exclude": [{"os": "windows"}]`)
-  expect lines() == seven_jobs[..4]
+  expect variant_lines(jobs()) == seven_jobs[..4]
 }
 
 test "a variant's exclusion removes only its own combinations" {
   add_part("ci/linux.json", `"exclude": [{"build": "debug"}]`)
-  expect lines() == seven_jobs[2..]
+  expect variant_lines(jobs()) == seven_jobs[2..]
 }
 
 test "a variant can't exclude another's axis" {
@@ -132,7 +128,7 @@ test "variants may have an own file in common, and one that's listed twice count
     "repo/db.json",
     `{"axes": {"db": ["pg"]}, "include": [{"py": "3.13", "jit": true}, {"db": "sqlite"}]}`,
   )
-  expect lines() == [
+  expect variant_lines(jobs()) == [
     "a.json: py=3.12 db=pg tls=true",
     "b.json: py=3.12 db=pg",
     "b.json: py=3.13 db=pg jit=true",
@@ -144,7 +140,8 @@ test "a variant is found from the file that lists it, and named by where it real
   Fs.write_file("repo/m.json", `{"import": ["ci/all.json"]}`)
   Fs.write_file("repo/ci/all.json", `{"variants": ["../alias.json", "linux.json"]}`)
   file_details.make_symlink("ci/linux.json", "repo/alias.json")
-  expect lines() == ["ci/linux.json: os=linux cc=gcc", "ci/linux.json: os=linux cc=clang"]
+  expect variant_lines(jobs())
+    == ["ci/linux.json: os=linux cc=gcc", "ci/linux.json: os=linux cc=clang"]
 }
 
 test "a missing file comes first, then a cycle, then a misplaced variant, and then an exclusion" {
@@ -164,13 +161,5 @@ test "a missing file comes first, then a cycle, then a misplaced variant, and th
 }
 
 test "whichever call to the disk fails, the answer is a refusal and never fewer variants" {
-  var calls = 0
-  while Fs.failing_calls.is_empty() {
-    Fs.failing_calls = [calls]
-    calls += 1
-    listed = lines() catch :unreadable(_, _) { continue }
-    expect listed == seven_jobs
-  }
-
-  expect calls > 3
+  expect_all_or_refusal(seven_jobs, () => variant_lines(jobs()))
 }
