@@ -5,7 +5,16 @@ mod common;
 use std::time::{Duration, Instant};
 
 use common::Project;
-use stet_matrix_merger::{expand, stet, Problem};
+use stet_matrix_merger::{expand, stet, Job, Problem};
+
+/// Calls the library with a limit on its memory.
+fn expand_within(
+    bytes: u64,
+    project: &Project,
+    top_file: &str,
+) -> Result<Vec<Job>, stet::Error<Problem>> {
+    stet::block_on(stet::Limits::new().memory(bytes).over(expand(project.folder(), top_file)))
+}
 
 /// A file with this many axes, of ten values each, and then `rest`.
 fn with_axes(count: usize, rest: &str) -> String {
@@ -46,8 +55,8 @@ fn a_chain_of_ten_thousand_imports_and_then_a_cycle_of_them() {
 fn a_matrix_too_large_for_memory_stops_at_the_callers_limit() {
     let project = Project::new("too-large");
     project.write("ci.json", &with_axes(30, ""));
-    let call = stet::Limits::new().memory(64 << 20).over(expand(project.folder(), "ci.json"));
-    let Err(stet::Error::Call(stopped)) = stet::block_on(call) else { panic!("it wasn't stopped") };
+    let answer = expand_within(64 << 20, &project, "ci.json");
+    let Err(stet::Error::Call(stopped)) = answer else { panic!("it wasn't stopped") };
     assert_eq!(stopped.kind, stet::ErrorKind::TooLarge);
 
     project.write("ci.json", &with_axes(1, ""));
@@ -75,8 +84,7 @@ fn options_that_a_later_axis_rules_out_are_never_multiplied() {
     // An importer is merged last, so its axis comes after all 24 options.
     let top = format!(r#"{{"import": {components:?}, "axes": {{"component": {components:?}}}}}"#);
     project.write("ci.json", &top);
-    let call = stet::Limits::new().memory(64 << 20).over(expand(project.folder(), "ci.json"));
-    assert_eq!(stet::block_on(call).unwrap().len(), 8 * 8);
+    assert_eq!(expand_within(64 << 20, &project, "ci.json").unwrap().len(), 8 * 8);
 }
 
 #[test]
@@ -97,8 +105,7 @@ fn shared_entries_are_not_held_once_for_each_of_a_thousand_variants() {
         format!(r#"{{"variants": {names:?}, "exclude": [{exclude}], "include": [{include}]}}"#);
     project.write("ci.json", &top);
 
-    let call = stet::Limits::new().memory(64 << 20).over(expand(project.folder(), "ci.json"));
-    let jobs = stet::block_on(call).unwrap();
+    let jobs = expand_within(64 << 20, &project, "ci.json").unwrap();
     assert!(jobs.iter().all(|job| job.includes.len() == 1));
     assert_eq!(jobs.into_iter().map(|job| job.variant.unwrap()).collect::<Vec<_>>(), names);
 }
@@ -119,9 +126,8 @@ fn ten_thousand_files_that_each_have_a_default_and_a_job_of_its_own() {
 
 /// Returns each job's line, from a call that has 1 GB and has to end within ten seconds.
 fn lines_of(project: &Project) -> Vec<String> {
-    let call = stet::Limits::new().memory(1 << 30).over(expand(project.folder(), "m.json"));
     let start = Instant::now();
-    let jobs = stet::block_on(call).unwrap();
+    let jobs = expand_within(1 << 30, project, "m.json").unwrap();
     assert!(start.elapsed() < Duration::from_secs(10), "it took {:?}", start.elapsed());
     jobs.iter().map(|job| job.explain().unwrap().lines().next().unwrap().into()).collect()
 }
