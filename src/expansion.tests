@@ -1,3 +1,4 @@
+import ./fragment
 import ./helpers { axis, entries, lines, place, variant_lines, with_variants, without_variants }
 import ./matrix { Matrix }
 
@@ -43,6 +44,16 @@ test "a later include replaces an extra value, and the job says which one set it
     Setting { key: "level", value: "3", source: :include(place(2)) },
     Setting { key: "cache", value: "on", source: :include(place(0)) },
   ]
+}
+
+test "the includes of several files keep their order and their places" {
+  layout = without_variants([
+    fragment.parse("a.json", `{"axes": {"os": ["mac"]}, "include": [{"x": 1}, {"x": 2}]}`).matrix,
+    fragment.parse("b.json", `{"include": [{"x": 3}]}`).matrix,
+  ])
+  job = jobs_of(merging.merge(layout))[0]
+  expect job.includes.map(each => "{each.file} {each.index}")
+    == ["a.json 0", "a.json 1", "b.json 0"]
 }
 
 test "an include that fits nothing isn't extended by another, or merged with its twin" {

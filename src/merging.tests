@@ -24,13 +24,6 @@ test "an axis in two files has the values of both, each once, from the first fil
   ]
 }
 
-test "entries keep their order and their places" {
-  layout = merged(`{"include": [{"x": 1}, {"x": 2}]}`, `{"include": [{"x": 3}]}`).layout
-  includes = layout.files_of(0).flat_map(file => layout.matrices[file].includes)
-  expect includes.map(entry => "{entry.place.file} {entry.place.index}")
-    == ["a.json 0", "a.json 1", "b.json 0"]
-}
-
 test "an exclusion may name another file's axis, and a value that no file lists" {
   layout = merged(`{"exclude": [{"os": "bsd"}]}`, `{"axes": {"os": ["mac"]}}`).layout
   expect layout.files_of(0).sum(file => layout.matrices[file].exclusions.size) == 1
