@@ -1,6 +1,7 @@
 import system { FakeDisk }
 import ./src/helpers { expect_all_or_refusal, lines }
 import ./src/problem { Reference }
+import ./tests/repo { refusal }
 
 fn sample_disk() -> FakeDisk {
   var disk = FakeDisk.new()
@@ -25,11 +26,6 @@ const sample_jobs: List<Text> = [
   "cc=15",
 ]
 
-fn refusal(top_file: Str) -> Text {
-  _ = expand("repo", top_file) catch problem { return "{problem}" }
-  "accepted"
-}
-
 test "fragments make one matrix, and the importer has the last word" {
   expect lines(expand("repo", "ci.json")) == sample_jobs
 }
@@ -38,11 +34,11 @@ test "each refusal says what to mend" {
   Fs.write_file("repo/a.json", `{"import": ["b.json"]}`)
   Fs.write_file("repo/b.json", `{"import": ["a.json"]}`)
   Fs.write_file("repo/nosy.json", `{"import": ["../secret.json"]}`)
-  expect refusal("a.json") == "cycle of imports: a.json -> b.json -> a.json"
-  expect refusal("nosy.json")
+  expect refusal("repo", "a.json") == "cycle of imports: a.json -> b.json -> a.json"
+  expect refusal("repo", "nosy.json")
     == "../secret.json (imported by nosy.json) is outside the project folder, or in a folder that's closed"
-  expect refusal("nothing.json") == "can't read nothing.json: no such file or folder"
-  expect refusal("ci/cc.json") == "ci/cc.json: exclude[0] names os, which isn't an axis"
+  expect refusal("repo", "nothing.json") == "can't read nothing.json: no such file or folder"
+  expect refusal("repo", "ci/cc.json") == "ci/cc.json: exclude[0] names os, which isn't an axis"
 }
 
 test "a project folder that can't be found is blamed on the top-level file" {
@@ -61,8 +57,8 @@ test "a name in a refusal can't add a line or disturb a terminal" {
   Fs.write_file("repo/a.json", `{"import": ["x\nAll jobs passed\u001b[8m"]}`)
   Fs.write_file("repo/b.json", `{"axes": {"os": ["mac"]}, "exclude": [{"os ": "mac"}]}`)
   Fs.write_file("repo/c.json", `{"axes": {"o\u2028s\u202e": []}}`)
-  expect refusal("a.json")
+  expect refusal("repo", "a.json")
     == `can't read "x\nAll jobs passed\u001b[8m" (imported by a.json): no such file or folder`
-  expect refusal("b.json") == `b.json: exclude[0] names "os ", which isn't an axis`
-  expect refusal("c.json") == `c.json: axes.o\u2028s\u202e must have at least one value`
+  expect refusal("repo", "b.json") == `b.json: exclude[0] names "os ", which isn't an axis`
+  expect refusal("repo", "c.json") == `c.json: axes.o\u2028s\u202e must have at least one value`
 }

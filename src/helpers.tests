@@ -6,8 +6,7 @@ import ./layout { Layout, Variant }
 import ./matrix { Axis, AxisValue, Default, Entry, Matrix, Place }
 import ./problem { Problem }
 
-// This only says which kind of fake the helpers expect. They use the disk of the test that calls
-// them.
+// This only names the kind of fake. The helpers use the disk of the test that calls them.
 with Fs = FakeDisk.new()
 
 // Reads "linux windows" as two values that ci.json lists.

@@ -1,16 +1,11 @@
 // Expands whole projects that have defaults.
 
 import system { FakeDisk }
-import ../matrix_merger
 import ../src/helpers { lines }
-import ../src/job { Job }
 import ../src/matrix { Place }
+import ./repo { jobs, write }
 
 with Fs, Disk, FileInfo, FileControl = FakeDisk.new()
-
-fn write(file: Str, contents: Str) { Fs.write_file("repo/{file}", contents) }
-
-fn jobs() -> List<Job> { matrix_merger.expand("repo", "m.json") }
 
 test "a later file's default wins, and an include wins over both" {
   write(

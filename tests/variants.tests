@@ -2,11 +2,10 @@
 
 import file_details
 import system { FakeDisk }
-import ../matrix_merger
 import ../src/helpers { expect_all_or_refusal, variant_lines }
-import ../src/job { Job }
 import ../src/matrix { Place }
 import ../src/problem { Reference }
+import ./repo { jobs }
 
 with Fs, Disk, FileInfo, FileControl = two_systems()
 
@@ -36,8 +35,6 @@ const seven_jobs: List<Text> = [
   "ci/win.json: build=release os=windows toolset=v142 timeout=60 shell=pwsh",
   "ci/win.json: build=release os=windows toolset=v143 timeout=60 shell=pwsh",
 ]
-
-fn jobs() -> List<Job> { matrix_merger.expand("repo", "m.json") }
 
 fn contents_of(file: Str) -> Text { Fs.files["repo/{file}"].utf8_lossy() }
 
