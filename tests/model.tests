@@ -27,9 +27,6 @@ data File {
 
 data Include { place: Place, row: Row }
 
-// The files in the order that they're merged. The top-level file is the last, and imports the rest.
-const names: List<Text> = ["right.json", "left.json", "top.json"]
-
 fn value_in(row: Row, key: Key) -> Value? { row.first_where(pair => pair.0 == key)?.1 }
 
 fn row_json(row: Row) -> Text {
@@ -39,7 +36,7 @@ fn row_json(row: Row) -> Text {
 
 fn rows_json(rows: [Row]) -> Text { rows.map(row => row_json(row)).join(", ") }
 
-fn file_json(file: File, imports: Str, variants: Str = "") -> Text {
+fn file_json(file: File, imports: Str, variants: Str) -> Text {
   axes = file.axes.map(((key, values)) => "\"k{key}\": {values}")
   """
     \{"import": [{imports}], "variants": [{variants}], "axes": \{{axes.join(", ")}},
@@ -94,12 +91,7 @@ fn included(include: Include, key: Key) -> Setting? {
   Setting { key: "k{key}", value: "{value}", source: :include(include.place) }
 }
 
-fn combination_job(
-  files: [File],
-  file_names: [Text],
-  combination: Row,
-  includes: [Include],
-) -> Job {
+fn Project.combination_job(self, variant: Variant, combination: Row, includes: [Include]) -> Job {
   matching = includes.filter(include => not would_overwrite(include, combination))
   pairs = firsts(combination + matching.flat_map(include => include.row), pair => pair.0)
   settings = pairs.filter_map(((key, value)) => {
@@ -107,83 +99,60 @@ fn combination_job(
       return matching.filter_map(include => included(include, key)).last()
     }
 
-    first = try files.find_where(file => listed_by(file, key).has(value))
-    Setting { key: "k{key}", value: "{value}", source: :axis(file_names[first]) }
+    first = try variant.numbers.first_where(number => listed_by(@files[number], key).has(value))
+    Setting { key: "k{key}", value: "{value}", source: :axis("{first}") }
   })
 
-  Job { kind: :combination, settings, includes: matching.map(include => include.place) }
+  places = matching.map(include => include.place)
+  Job { kind: :combination, variant: variant.name, settings, includes: places }
 }
 
-fn own_job(include: Include) -> Job {
+fn standalone_job(include: Include) -> Job {
   settings = include.row.filter_map(pair => included(include, pair.0))
   Job { kind: :standalone, settings, includes: [include.place] }
 }
 
-fn with_defaults(job: Job, files: [File], file_names: [Text]) -> Job {
-  pairs = firsts(files.flat_map(file => file.defaults), pair => pair.0)
+fn Project.with_defaults_of(self, numbers: [Int], job: Job) -> Job {
+  pairs = firsts(numbers.flat_map(number => @files[number].defaults), pair => pair.0)
   taken = pairs.filter_map(((key, _)) => {
     if job.settings.any(setting => setting.key == "k{key}") { return none }
-    last = try files.find_last_where(file => value_in(file.defaults, key) is not none)
-    value = try value_in(files[last].defaults, key)
-    Setting { key: "k{key}", value: "{value}", source: :default(file_names[last]) }
+    last = try numbers.last_where(number => value_in(@files[number].defaults, key) is not none)
+    value = try value_in(@files[last].defaults, key)
+    Setting { key: "k{key}", value: "{value}", source: :default("{last}") }
   })
 
   Job { ..job, settings: job.settings + taken }
-}
-
-fn model_jobs(files: [File]) -> List<Job> {
-  var combinations = all_combinations(files), includes = List<Include>()
-  for number, file in files {
-    for row in file.exclusions {
-      combinations.retain(combination => row.any(pair => not combination.has(pair)))
-    }
-
-    for index, row in file.includes {
-      includes.push(Include { place: Place { file: names[number], index }, row })
-    }
-  }
-
-  var jobs = combinations.map(combination => combination_job(files, names, combination, includes))
-  for include in includes {
-    if combinations.all(combination => would_overwrite(include, combination)) {
-      jobs.push(own_job(include))
-    }
-  }
-
-  jobs.map(job => with_defaults(job, files, names))
 }
 
 fn with_each_key_once(rows: [Row]) -> List<Row> {
   rows.filter(row => not row.is_empty()).map(row => firsts(row, pair => pair.0))
 }
 
-// Leaves out what the library refuses, which other tests cover.
-fn well_formed(drawn: [File]) -> List<File> {
-  files = drawn.map(file => File {
-    ..file,
+// Leaves out what makes a file malformed, which other tests cover.
+fn well_formed(file: File) -> File {
+  File {
     axes: firsts(file.axes.filter(axis => not axis.1.is_empty()), axis => axis.0),
-  })
-
-  keys = axis_keys(files)
-  files.map(file => File {
-    axes: file.axes,
-    exclusions: with_each_key_once(file.exclusions)
-      .filter(row => row.all(pair => keys.any(key => key == pair.0))),
+    exclusions: with_each_key_once(file.exclusions),
     includes: with_each_key_once(file.includes),
     defaults: firsts(file.defaults, pair => pair.0),
-  })
+  }
+}
+
+// Three files with lists of any length, and no variants. The top-level file imports the others, and
+// lists them against the order of their names.
+fn three_files_of(drawn: [File; 3]) -> Project {
+  files = drawn.map(file => well_formed(file))
+  without_unknown_exclusions(Project { files, imports: [(0, 2), (0, 1)], listings: [] })
 }
 
 test "three files give the model's jobs, in its order and with its sources" (drawn: [File; 3]) {
-  files = well_formed(drawn)
-  Fs.write_file("repo/right.json", file_json(files[0], ""))
-  Fs.write_file("repo/left.json", file_json(files[1], ""))
-  Fs.write_file("repo/top.json", file_json(files[2], `"right.json", "left.json"`))
-  expect matrix_merger.expand("repo", "top.json") == model_jobs(files)
+  project = three_files_of(drawn)
+  project.write()
+  expect matrix_merger.expand("repo", "0") == project.jobs()
 }
 
-// A project with variants has seven files, named by their numbers. A file only imports or lists
-// those with higher numbers, so there's no cycle, and the top-level file is 0.
+// A project has up to seven files, named by their numbers. A file only imports or lists those
+// with higher numbers, so there's no cycle, and the top-level file is 0.
 type Number = Int where 0 <= it < 7
 
 data Project {
@@ -235,7 +204,7 @@ fn Project.remaining(self, variant: Variant) -> List<Row> {
     .filter(combination => not exclusions.any(row => row.all(pair => combination.has(pair))))
 }
 
-fn Project.includes_of(self, number: Int) -> List<Include> {
+fn Project.written_includes(self, number: Int) -> List<Include> {
   rows = @files[number].includes
   List.filled_by(rows.size, index => Include {
     place: Place { file: "{number}", index },
@@ -244,18 +213,14 @@ fn Project.includes_of(self, number: Int) -> List<Include> {
 }
 
 // The file's includes, less those that name an axis which the variant lacks.
-fn Project.includes_for(self, variant: Variant, number: Int) -> List<Include> {
-  @includes_of(number).filter(include => {
+fn Project.usable_includes(self, variant: Variant, number: Int) -> List<Include> {
+  @written_includes(number).filter(include => {
     not include.row.any(pair => @is_axis_for(number, pair.0) and not @has_axis(variant, pair.0))
   })
 }
 
 fn Project.is_switched_off(self, variant: Variant) -> Bool {
   not axis_keys(@files_of(variant)).is_empty() and @remaining(variant).is_empty()
-}
-
-fn Project.with_defaults_of(self, numbers: [Int], job: Job) -> Job {
-  with_defaults(job, numbers.map(number => @files[number]), numbers.map(number => "{number}"))
 }
 
 // The files that are in every variant that has this one.
@@ -267,11 +232,10 @@ fn Project.always_beside(self, number: Int) -> List<Int> {
 fn Project.jobs(self) -> List<Job> {
   var jobs = List<Job>()
   for variant in @variants() {
-    includes = variant.numbers.flat_map(number => @includes_for(variant, number))
-    file_names = variant.numbers.map(number => "{number}")
+    includes = variant.numbers.flat_map(number => @usable_includes(variant, number))
     for combination in @remaining(variant) {
-      job = combination_job(@files_of(variant), file_names, combination, includes)
-      jobs.push(@with_defaults_of(variant.numbers, Job { ..job, variant: variant.name }))
+      job = @combination_job(variant, combination, includes)
+      jobs.push(@with_defaults_of(variant.numbers, job))
     }
   }
 
@@ -279,9 +243,9 @@ fn Project.jobs(self) -> List<Job> {
   for number in firsts(@variants().flat_map(variant => variant.numbers), each => each) {
     is_own = not @led_to_by(0).has(number)
     if is_own and @variants_with(number).all(variant => @is_switched_off(variant)) { continue }
-    for include in @includes_of(number) {
+    for include in @written_includes(number) {
       if fitted.has(include.place) { continue }
-      jobs.push(@with_defaults_of(@always_beside(number), own_job(include)))
+      jobs.push(@with_defaults_of(@always_beside(number), standalone_job(include)))
     }
   }
 
@@ -311,15 +275,12 @@ data DrawnFile {
 fn project_of(drawn: [DrawnFile]) -> Project {
   var project = Project { files: [], imports: [], listings: [] }
   for number, file in drawn {
-    project.files.push(File {
-      axes: firsts(
-        file.axes.filter(axis => not axis.1.is_empty()).map(axis => (axis.0, copy axis.1[..])),
-        axis => axis.0,
-      ),
-      exclusions: with_each_key_once([copy file.exclusion[..]]),
-      includes: with_each_key_once(file.includes.map(row => copy row[..])),
-      defaults: firsts(file.defaults, pair => pair.0),
-    })
+    project.files.push(well_formed(File {
+      axes: file.axes.map(axis => (axis.0, copy axis.1[..])),
+      exclusions: [copy file.exclusion[..]],
+      includes: file.includes.map(row => copy row[..]),
+      defaults: copy file.defaults[..],
+    }))
 
     for next in file.imports {
       if next > number { project.imports.push((number, next)) }
@@ -339,9 +300,8 @@ fn without_misplaced_variants(take project: Project) -> Project {
   project
 }
 
-fn accepted_project_of(drawn: [DrawnFile]) -> Project {
-  var project = without_misplaced_variants(project_of(drawn))
-  for number in 0..7 {
+fn without_unknown_exclusions(take project: Project) -> Project {
+  for number in 0..project.files.size {
     exclusions = project.files[number].exclusions.filter(
       row => row.all(pair => project.is_axis_for(number, pair.0))
     )
@@ -349,6 +309,10 @@ fn accepted_project_of(drawn: [DrawnFile]) -> Project {
   }
 
   project
+}
+
+fn accepted_project_of(drawn: [DrawnFile]) -> Project {
+  without_unknown_exclusions(without_misplaced_variants(project_of(drawn)))
 }
 
 test "variants give the model's jobs, in its order and with its sources" (drawn: [DrawnFile; 7]) {
