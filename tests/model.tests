@@ -1,66 +1,102 @@
-// Compares `expand` with a slow model that's written from the words of SPEC.md and NOTES.md, and
+// A slow model of `expand`. It's written from the words of SPEC.md, README.md and NOTES.md, and
 // shares no code with the library.
 
-import system { FakeDisk }
-import ../matrix_merger
 import ../src/job { Job, Setting }
 import ../src/matrix { Place }
 
-with Fs, Disk, FileInfo, FileControl = FakeDisk.new()
-
 // With so few keys and values, random entries often match and overwrite each other. Only the first
 // three keys can be axes, so the last two are always extras.
-type Key = Int where 0 <= it < 5
-type AxisKey = Int where 0 <= it < 3
-type Value = Int where 0 <= it < 3
+pub type Key = Int where 0 <= it < 5
+pub type AxisKey = Int where 0 <= it < 3
+pub type Value = Int where 0 <= it < 3
 
 // Keys and their values, in the order that they're written.
-type Row = List<(Key, Value)>
+pub type Row = List<(Key, Value)>
 
 // What one file says.
-data File {
+pub data File {
   axes: List<(AxisKey, List<Value>)>,
   exclusions: List<Row>,
   includes: List<Row>,
   defaults: Row,
 }
 
+// A project has up to seven files, named by their numbers. A file only imports or lists those
+// with higher numbers, so there's no cycle, and the top-level file is 0.
+pub type Number = Int where 0 <= it < 7
+
+pub data Project {
+  files: List<File>,
+  imports: List<(Number, Number)>,
+  listings: List<(Number, Number)>,
+}
+
+// A variant's file, and all the files of its matrix.
+pub data Variant { name: Text?, numbers: List<Int> }
+
 data Include { place: Place, row: Row }
 
-fn value_in(row: Row, key: Key) -> Value? { row.first_where(pair => pair.0 == key)?.1 }
-
-fn row_json(row: Row) -> Text {
-  members = row.map(((key, value)) => "\"k{key}\": {value}")
-  "\{{members.join(", ")}}"
-}
-
-fn rows_json(rows: [Row]) -> Text { rows.map(row => row_json(row)).join(", ") }
-
-fn file_json(file: File, imports: Str, variants: Str) -> Text {
-  axes = file.axes.map(((key, values)) => "\"k{key}\": {values}")
-  """
-    \{"import": [{imports}], "variants": [{variants}], "axes": \{{axes.join(", ")}},
-    "exclude": [{rows_json(file.exclusions)}], "include": [{rows_json(file.includes)}],
-    "defaults": {row_json(file.defaults)}}
-    """
-}
-
-// Keeps the first of the items that have each number.
-fn firsts<T: Copy + Owned>(items: [T], number: fn(T) -> Int) -> List<T> {
-  var kept = List<T>()
-  for item in items {
-    if not kept.any(earlier => number(earlier) == number(item)) { kept.push(item) }
+pub fn Project.jobs(self) -> List<Job> {
+  var jobs = List<Job>()
+  for variant in @variants() {
+    includes = variant.numbers.flat_map(number => @usable_includes(variant, number))
+    for combination in @remaining(variant) {
+      job = @combination_job(variant, combination, includes)
+      jobs.push(@with_defaults_of(variant.numbers, job))
+    }
   }
 
-  kept
+  fitted = jobs.flat_map(job => job.includes)
+  for number in firsts(@variants().flat_map(variant => variant.numbers), each => each) {
+    is_own = not @led_to_by(0).has(number)
+    if is_own and @variants_with(number).all(variant => @is_switched_off(variant)) { continue }
+    for include in @written_includes(number) {
+      if fitted.has(include.place) { continue }
+      jobs.push(@with_defaults_of(@always_beside(number), standalone_job(include)))
+    }
+  }
+
+  jobs
 }
 
-fn listed_by(file: File, key: Key) -> List<Value> {
-  file.axes.filter(axis => axis.0 == key).flat_map(axis => axis.1)
+pub fn Project.variants(self) -> List<Variant> {
+  common = @led_to_by(0)
+  listed = firsts(common.flat_map(number => targets(@listings, number)), each => each)
+  if listed.is_empty() { return [Variant { name: none, numbers: common }] }
+  listed.map(number => Variant {
+    name: "{number}",
+    numbers: common + @led_to_by(number).filter(own => not common.has(own)),
+  })
 }
 
-fn axis_keys(files: [File]) -> List<AxisKey> {
-  firsts(files.flat_map(file => file.axes.map(axis => axis.0)), key => key)
+pub fn Project.led_to_by(self, number: Int) -> List<Int> {
+  firsts(targets(@imports, number).flat_map(next => @led_to_by(next)) + [number], each => each)
+}
+
+fn Project.files_of(self, variant: Variant) -> List<File> {
+  variant.numbers.map(number => @files[number])
+}
+
+fn Project.variants_with(self, number: Int) -> List<Variant> {
+  @variants().filter(variant => variant.numbers.has(number))
+}
+
+fn Project.has_axis(self, variant: Variant, key: Key) -> Bool {
+  axis_keys(@files_of(variant)).any(axis => axis == key)
+}
+
+pub fn Project.is_axis_for(self, number: Int, key: Key) -> Bool {
+  @variants_with(number).any(variant => @has_axis(variant, key))
+}
+
+fn Project.remaining(self, variant: Variant) -> List<Row> {
+  exclusions = @files_of(variant).flat_map(file => file.exclusions)
+  all_combinations(@files_of(variant))
+    .filter(combination => not exclusions.any(row => row.all(pair => combination.has(pair))))
+}
+
+fn Project.is_switched_off(self, variant: Variant) -> Bool {
+  not axis_keys(@files_of(variant)).is_empty() and @remaining(variant).is_empty()
 }
 
 // Counts through the combinations as an odometer does, with the last axis as the last digit.
@@ -82,13 +118,31 @@ fn all_combinations(files: [File]) -> List<Row> {
   rows
 }
 
-fn would_overwrite(include: Include, combination: Row) -> Bool {
-  combination.any(((key, value)) => value_in(include.row, key) is some(other) and other != value)
+fn axis_keys(files: [File]) -> List<AxisKey> {
+  firsts(files.flat_map(file => file.axes.map(axis => axis.0)), key => key)
 }
 
-fn included(include: Include, key: Key) -> Setting? {
-  value = try value_in(include.row, key)
-  Setting { key: "k{key}", value: "{value}", source: :include(include.place) }
+fn listed_by(file: File, key: Key) -> List<Value> {
+  file.axes.filter(axis => axis.0 == key).flat_map(axis => axis.1)
+}
+
+fn Project.written_includes(self, number: Int) -> List<Include> {
+  rows = @files[number].includes
+  List.filled_by(rows.size, index => Include {
+    place: Place { file: "{number}", index },
+    row: rows[index],
+  })
+}
+
+// The file's includes, less those that name an axis which the variant lacks.
+fn Project.usable_includes(self, variant: Variant, number: Int) -> List<Include> {
+  @written_includes(number).filter(include => {
+    not include.row.any(pair => @is_axis_for(number, pair.0) and not @has_axis(variant, pair.0))
+  })
+}
+
+fn would_overwrite(include: Include, combination: Row) -> Bool {
+  combination.any(((key, value)) => value_in(include.row, key) is some(other) and other != value)
 }
 
 fn Project.combination_job(self, variant: Variant, combination: Row, includes: [Include]) -> Job {
@@ -112,6 +166,11 @@ fn standalone_job(include: Include) -> Job {
   Job { kind: :standalone, settings, includes: [include.place] }
 }
 
+fn included(include: Include, key: Key) -> Setting? {
+  value = try value_in(include.row, key)
+  Setting { key: "k{key}", value: "{value}", source: :include(include.place) }
+}
+
 fn Project.with_defaults_of(self, numbers: [Int], job: Job) -> Job {
   pairs = firsts(numbers.flat_map(number => @files[number].defaults), pair => pair.0)
   taken = pairs.filter_map(((key, _)) => {
@@ -124,230 +183,24 @@ fn Project.with_defaults_of(self, numbers: [Int], job: Job) -> Job {
   Job { ..job, settings: job.settings + taken }
 }
 
-fn with_each_key_once(rows: [Row]) -> List<Row> {
-  rows.filter(row => not row.is_empty()).map(row => firsts(row, pair => pair.0))
-}
-
-// Leaves out what makes a file malformed, which other tests cover.
-fn well_formed(file: File) -> File {
-  File {
-    axes: firsts(file.axes.filter(axis => not axis.1.is_empty()), axis => axis.0),
-    exclusions: with_each_key_once(file.exclusions),
-    includes: with_each_key_once(file.includes),
-    defaults: firsts(file.defaults, pair => pair.0),
-  }
-}
-
-// Three files with lists of any length, and no variants. The top-level file imports the others, and
-// lists them against the order of their names.
-fn three_files_of(drawn: [File; 3]) -> Project {
-  files = drawn.map(file => well_formed(file))
-  without_unknown_exclusions(Project { files, imports: [(0, 2), (0, 1)], listings: [] })
-}
-
-test "three files give the model's jobs, in its order and with its sources" (drawn: [File; 3]) {
-  project = three_files_of(drawn)
-  project.write()
-  expect matrix_merger.expand("repo", "0") == project.jobs()
-}
-
-// A project has up to seven files, named by their numbers. A file only imports or lists those
-// with higher numbers, so there's no cycle, and the top-level file is 0.
-type Number = Int where 0 <= it < 7
-
-data Project {
-  files: List<File>,
-  imports: List<(Number, Number)>,
-  listings: List<(Number, Number)>,
-}
-
-// A variant's file, and all the files of its matrix.
-data Variant { name: Text?, numbers: List<Int> }
-
-fn targets(links: [(Number, Number)], from: Int) -> List<Int> {
-  links.filter(link => link.0 == from).map(link => Int(link.1))
-}
-
-fn Project.led_to_by(self, number: Int) -> List<Int> {
-  firsts(targets(@imports, number).flat_map(next => @led_to_by(next)) + [number], each => each)
-}
-
-fn Project.variants(self) -> List<Variant> {
-  common = @led_to_by(0)
-  listed = firsts(common.flat_map(number => targets(@listings, number)), each => each)
-  if listed.is_empty() { return [Variant { name: none, numbers: common }] }
-  listed.map(number => Variant {
-    name: "{number}",
-    numbers: common + @led_to_by(number).filter(own => not common.has(own)),
-  })
-}
-
-fn Project.files_of(self, variant: Variant) -> List<File> {
-  variant.numbers.map(number => @files[number])
-}
-
-fn Project.has_axis(self, variant: Variant, key: Key) -> Bool {
-  axis_keys(@files_of(variant)).any(axis => axis == key)
-}
-
-fn Project.variants_with(self, number: Int) -> List<Variant> {
-  @variants().filter(variant => variant.numbers.has(number))
-}
-
-fn Project.is_axis_for(self, number: Int, key: Key) -> Bool {
-  @variants_with(number).any(variant => @has_axis(variant, key))
-}
-
-fn Project.remaining(self, variant: Variant) -> List<Row> {
-  exclusions = @files_of(variant).flat_map(file => file.exclusions)
-  all_combinations(@files_of(variant))
-    .filter(combination => not exclusions.any(row => row.all(pair => combination.has(pair))))
-}
-
-fn Project.written_includes(self, number: Int) -> List<Include> {
-  rows = @files[number].includes
-  List.filled_by(rows.size, index => Include {
-    place: Place { file: "{number}", index },
-    row: rows[index],
-  })
-}
-
-// The file's includes, less those that name an axis which the variant lacks.
-fn Project.usable_includes(self, variant: Variant, number: Int) -> List<Include> {
-  @written_includes(number).filter(include => {
-    not include.row.any(pair => @is_axis_for(number, pair.0) and not @has_axis(variant, pair.0))
-  })
-}
-
-fn Project.is_switched_off(self, variant: Variant) -> Bool {
-  not axis_keys(@files_of(variant)).is_empty() and @remaining(variant).is_empty()
-}
-
 // The files that are in every variant that has this one.
 fn Project.always_beside(self, number: Int) -> List<Int> {
   variants = @variants_with(number)
   variants[0].numbers.filter(other => variants.all(variant => variant.numbers.has(other)))
 }
 
-fn Project.jobs(self) -> List<Job> {
-  var jobs = List<Job>()
-  for variant in @variants() {
-    includes = variant.numbers.flat_map(number => @usable_includes(variant, number))
-    for combination in @remaining(variant) {
-      job = @combination_job(variant, combination, includes)
-      jobs.push(@with_defaults_of(variant.numbers, job))
-    }
+pub fn targets(links: [(Number, Number)], from: Int) -> List<Int> {
+  links.filter(link => link.0 == from).map(link => Int(link.1))
+}
+
+fn value_in(row: Row, key: Key) -> Value? { row.first_where(pair => pair.0 == key)?.1 }
+
+// Keeps the first of the items that have each number.
+pub fn firsts<T: Copy + Owned>(items: [T], number: fn(T) -> Int) -> List<T> {
+  var kept = List<T>()
+  for item in items {
+    if not kept.any(earlier => number(earlier) == number(item)) { kept.push(item) }
   }
 
-  fitted = jobs.flat_map(job => job.includes)
-  for number in firsts(@variants().flat_map(variant => variant.numbers), each => each) {
-    is_own = not @led_to_by(0).has(number)
-    if is_own and @variants_with(number).all(variant => @is_switched_off(variant)) { continue }
-    for include in @written_includes(number) {
-      if fitted.has(include.place) { continue }
-      jobs.push(@with_defaults_of(@always_beside(number), standalone_job(include)))
-    }
-  }
-
-  jobs
-}
-
-fn Project.write(self) {
-  for number, file in @files {
-    imports = targets(@imports, number).map(next => "\"{next}\"").join(", ")
-    variants = targets(@listings, number).map(next => "\"{next}\"").join(", ")
-    Fs.write_file("repo/{number}", file_json(file, imports, variants))
-  }
-}
-
-// Long lists would give each file every axis and exclude everything, and then variants are alike.
-type Few<T> = List<T> where it.size <= 2
-
-data DrawnFile {
-  axes: Few<(AxisKey, Few<Value>)>,
-  exclusion: Few<(Key, Value)>,
-  includes: Few<Few<(Key, Value)>>,
-  defaults: Few<(Key, Value)>,
-  imports: Few<Number>,
-  variants: [Number; 3],
-}
-
-fn project_of(drawn: [DrawnFile]) -> Project {
-  var project = Project { files: [], imports: [], listings: [] }
-  for number, file in drawn {
-    project.files.push(well_formed(File {
-      axes: file.axes.map(axis => (axis.0, copy axis.1[..])),
-      exclusions: [copy file.exclusion[..]],
-      includes: file.includes.map(row => copy row[..]),
-      defaults: copy file.defaults[..],
-    }))
-
-    for next in file.imports {
-      if next > number { project.imports.push((number, next)) }
-    }
-
-    for next in file.variants {
-      if next > number { project.listings.push((number, next)) }
-    }
-  }
-
-  project
-}
-
-fn without_misplaced_variants(take project: Project) -> Project {
-  common = project.led_to_by(0)
-  project.listings.retain(link => common.has(link.0) and not common.has(link.1))
-  project
-}
-
-fn without_unknown_exclusions(take project: Project) -> Project {
-  for number in 0..project.files.size {
-    exclusions = project.files[number].exclusions.filter(
-      row => row.all(pair => project.is_axis_for(number, pair.0))
-    )
-    project.files[number].exclusions = exclusions
-  }
-
-  project
-}
-
-fn accepted_project_of(drawn: [DrawnFile]) -> Project {
-  without_unknown_exclusions(without_misplaced_variants(project_of(drawn)))
-}
-
-test "variants give the model's jobs, in its order and with its sources" (drawn: [DrawnFile; 7]) {
-  project = accepted_project_of(drawn)
-  project.write()
-  expect matrix_merger.expand("repo", "0") == project.jobs()
-}
-
-test "defaults only add keys to the jobs that there would be without them" (drawn: [DrawnFile; 7]) {
-  var project = accepted_project_of(drawn)
-  project.write()
-  var jobs = matrix_merger.expand("repo", "0")
-  for edit job in jobs {
-    job.settings.retain(setting => setting.source is not :default(_))
-  }
-
-  for edit file in project.files { file.defaults.clear() }
-  project.write()
-  expect matrix_merger.expand("repo", "0") == jobs
-}
-
-test "the first exclusion of a key that none of its variants has is refused" (
-  drawn: [DrawnFile; 7],
-) {
-  project = without_misplaced_variants(project_of(drawn))
-  project.write()
-  for number in project.variants().flat_map(variant => variant.numbers) {
-    for index, row in project.files[number].exclusions {
-      if row.first_where(pair => not project.is_axis_for(number, pair.0)) is some(pair) {
-        (place, key) = (Place { file: "{number}", index }, "k{pair.0}")
-        expect matrix_merger.expand("repo", "0") fails :unknown_axis(place, key)
-        return
-      }
-    }
-  }
-
-  expect matrix_merger.expand("repo", "0") == project.jobs()
+  kept
 }
