@@ -2,7 +2,7 @@
 
 import ./job { Setting }
 import ./matrix { Axis, Entry }
-import ./rules { has_distinct_names, is_combination, is_from_axis, is_ruled_out }
+import ./rules { has_distinct_names, is_combination, is_from_axis, is_ruled_out, lists }
 
 // An exclusion can't match until the last of its axes has a value, so it's filed under that value.
 // One with a key or a value that the axes lack can never match, and is left out.
@@ -137,16 +137,12 @@ spec fn are_positions(positions: Map<Text, Int>, axes: [Axis]) -> Bool {
     and every name, at in positions { 0 <= at < axes.size and axes[at].name == name }
 }
 
-spec fn lists_value(axis: Axis, value: Str) -> Bool {
-  any listed in axis.values { listed.value == value }
-}
-
 // The axes have all of the exclusion's keys and values, and this is the last one that it names.
 spec fn ends_at(exclusion: Entry, axes: [Axis], last: Int) -> Bool {
   0 <= last < axes.size
     and exclusion.values.has(axes[last].name)
     and every key, value in exclusion.values {
-      any at in 0..=last { axes[at].name == key and lists_value(axes[at], value) }
+      any at in 0..=last { lists(axes[at], key, value) }
     }
 }
 

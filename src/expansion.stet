@@ -9,30 +9,22 @@ import ./layout { Layout, applies_to }
 import ./matrix { Entry }
 import ./merging { Merged }
 import ./rules {
-  all_differ, are_extras, are_taken, are_variants_with, axes_in, come_by_variant,
-  defaults_if_in_all, defaults_in, defaults_in_all, ends_with_own_jobs, exclusions_in, files_in,
-  files_in_any, fits_nothing, fitting, has_each_combination, has_each_key_once,
-  has_each_unfitted_include, has_key, has_no_other_jobs, has_shared_defaults, includes_from,
-  includes_in, is_axis_for, is_axis_in, is_filled_in, is_from_axis, is_from_entry, is_from_last,
-  is_idle, is_in_variant, is_job_in, is_job_of_combination, is_job_of_entry, is_job_of_variant,
-  is_own_job, is_switched_off, is_wanted_in, is_written_in, keeps_variants_apart, lacks_axis,
-  loses_no_include, repeats_no_combination, runs_all_of, unfitted_in, unfitted_of,
-  unfitted_with_file, would_overwrite,
+  all_differ, are_extras, are_jobs_of, are_taken, are_variants_with, axes_in, come_by_variant,
+  defaults_if_in_all, defaults_in, defaults_in_all, exclusions_in, files_in, files_in_any,
+  fits_nothing, fitting, has_each_combination, has_each_key_once, has_each_unfitted_include,
+  has_key, has_no_other_jobs, has_shared_defaults, includes_from, includes_in, is_axis_for,
+  is_axis_in, is_filled_in, is_from_axis, is_from_entry, is_from_last, is_idle, is_in_variant,
+  is_job_in, is_job_of_combination, is_job_of_entry, is_job_of_variant, is_own_job, is_switched_off,
+  is_wanted_in, is_written_in, keeps_variants_apart, lacks_axis, loses_no_include,
+  repeats_no_combination, runs_all_of, unfitted_in, unfitted_of, unfitted_with_file,
+  would_overwrite,
 }
 
 // Returns a job for each combination, variant by variant, and then one for each include that fits
 // none of them.
 pub fn jobs_of(merged: Merged) -> List<Job> {
-  claim has_each_combination(result, merged)
-  claim has_each_unfitted_include(result, merged)
-  claim has_no_other_jobs(result, merged)
-  claim ends_with_own_jobs(result, merged)
-  claim loses_no_include(result, merged)
-  claim repeats_no_combination(result, merged)
-  claim come_by_variant(result, merged)
-  claim keeps_variants_apart(result, merged.layout)
+  claim are_jobs_of(result, merged)
   claim every job in result { has_each_key_once(job.settings) }
-  claim every job in result { has_shared_defaults(job, merged.layout) }
 
   remaining = List.filled_by(merged.axes.size, variant => remaining_in(merged, variant))
   axis_keys = List.filled_by(merged.layout.matrices.size, file => axis_keys_of(merged, file))
@@ -244,9 +236,7 @@ fn fits_any(
   claim every file in 0..merged.layout.matrices.size {
     if are_axis_keys(axis_keys, merged, file)
         and merged.layout.matrices[file].includes.has(entry)
-        and (every variant: Int {
-          variants.has(variant) == applies_to(merged.layout, file, variant)
-        }) {
+        and are_variants_with(variants, merged.layout, file) {
       result == not fits_nothing(merged, file, entry)
     }
   }

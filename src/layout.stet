@@ -2,6 +2,7 @@
 
 import bitset { BitSet }
 import ./matrix { Matrix }
+import ./rules { are_variants_with }
 
 // A variant's file, and the numbers of its own files in merge order. A project that lists no
 // variants is expanded as a single one, which has no file and no own files.
@@ -84,9 +85,7 @@ pub fn Layout.is_own(self, file: Int) -> Bool {
 
 // The variants that a file's entries apply to.
 pub fn Layout.variants_with(self, file: Int) -> List<Int> {
-  claim if @shared_files.has(file) or @own_files.has(file) {
-    every variant: Int { result.has(variant) == applies_to(self, file, variant) }
-  }
+  claim if @shared_files.has(file) or @own_files.has(file) { are_variants_with(result, self, file) }
 
   if @is_own(file) { @owners[file] } else { List.filled_by(@variants.size, variant => variant) }
 }

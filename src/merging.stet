@@ -1,11 +1,12 @@
 // Merges the files of each variant into its matrix.
 
-import ./layout { Layout, applies_to }
+import ./layout { Layout }
 import ./matrix { Axis, AxisValue }
 import ./problem { Problem }
 import ./rules {
-  are_merged, credits_the_first, excludes_unknown_axis, files_in_any, has_just_the_names,
-  has_just_the_values, has_no_repeats, is_axis_for, is_axis_in, is_from_first, names_unknown_axis,
+  are_merged, are_variants_with, credits_the_first, excludes_unknown_axis, files_in_any,
+  has_just_the_names, has_just_the_values, has_no_repeats, is_axis_for, is_axis_in, is_from_first,
+  names_unknown_axis,
 }
 
 // The files, and the axes of each variant. Entries stay in their files, since a shared one would
@@ -65,9 +66,7 @@ fn Merged.check_exclusions(self, file: Int) fails Problem {
 
 pub fn Merged.has_axis_in_any(self, variants: [Int], key: Str) -> Bool {
   claim every file in 0..@layout.matrices.size {
-    if (every variant: Int { variants.has(variant) == applies_to(@layout, file, variant) }) {
-      result == is_axis_for(@layout, file, key)
-    }
+    if are_variants_with(variants, @layout, file) { result == is_axis_for(@layout, file, key) }
   }
 
   variants.any(variant => @has_axis(variant, key))

@@ -15,9 +15,7 @@ pub spec fn are_merged(axes: [List<Axis>], layout: Layout) -> Bool {
 
 // No axis is there twice, and no axis has a value twice.
 pub spec fn has_no_repeats(axes: [Axis]) -> Bool {
-  every i in 0..axes.size {
-    has_distinct_values(axes[i]) and every j in 0..i { axes[i].name != axes[j].name }
-  }
+  has_distinct_names(axes) and every axis in axes { has_distinct_values(axis) }
 }
 
 pub spec fn has_distinct_names(axes: [Axis]) -> Bool { axes.all_distinct(axis => axis.name) }
@@ -38,9 +36,7 @@ pub spec fn has_just_the_names(merged: [Axis], listed: [Axis]) -> Bool {
 pub spec fn has_just_the_values(merged: [Axis], listed: [Axis]) -> Bool {
   (every axis in listed {
     every each in axis.values {
-      any joined in merged {
-        joined.name == axis.name and any kept in joined.values { kept.value == each.value }
-      }
+      any joined in merged { lists(joined, axis.name, each.value) }
     }
   })
     and every joined in merged {
@@ -65,6 +61,7 @@ pub spec fn is_from_first(kept: AxisValue, name: Str, listed: [Axis]) -> Bool {
   }
 }
 
+// The axis has this name, and this among its values.
 pub spec fn lists(axis: Axis, name: Str, value: Str) -> Bool {
   axis.name == name and any each in axis.values { each.value == value }
 }
