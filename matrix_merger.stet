@@ -9,7 +9,7 @@ import ./src/imports
 import ./src/job { Job }
 import ./src/merging { Merged }
 import ./src/problem { Problem }
-import ./src/project { Project, find_folder }
+import ./src/project { Project }
 import ./src/rules { are_jobs_of, excludes_unknown_axis, has_each_key_once }
 import ./src/variants { is_layout_of, names_bad_variant }
 
@@ -42,7 +42,7 @@ export fn expand(project_folder: Str, top_file: Str) waits -> List<Job> fails Pr
 
   // A good matrix is never refused.
   claim if fails Problem(problem) {
-    find_folder failed _ or imports.load failed _ or any imports.load(_, name) returned files {
+    Project.open failed _ or imports.load failed _ or any imports.load(_, name) returned files {
       name == top_file
         and (names_bad_variant(problem, files) or any variants.lay_out(_) returned layout {
           is_layout_of(layout, files) and excludes_unknown_axis(layout)
@@ -54,12 +54,12 @@ export fn expand(project_folder: Str, top_file: Str) waits -> List<Job> fails Pr
     if excludes_unknown_axis(layout) { fails }
   }
 
-  // A refusal from loading, such as a cycle, reaches the caller as it is. So does one of a variant.
+  // A refusal of the folder, of a file or a cycle, or of a variant reaches the caller as it is.
+  claim if Project.open failed _ { fails Problem(problem) and Project.open failed problem }
   claim if imports.load failed _ { fails Problem(problem) and imports.load failed problem }
   claim if variants.lay_out failed _ { fails Problem(problem) and variants.lay_out failed problem }
 
   // The folder is the caller's own choice. Names from the files never become a path this way.
-  folder = system.any_path(find_folder(system.any_path(project_folder), top_file))
-  project = Project.new(folder, project_folder)
+  project = Project.open(project_folder, top_file, name => system.any_path(name))
   expansion.jobs_of(merging.merge(variants.lay_out(imports.load(project, top_file))))
 }

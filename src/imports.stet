@@ -56,7 +56,6 @@ fn read_all(project: Project, top_file: Str) -> Files fails Problem {
   var found = Map<Text, Reference>(), matrices = List<Matrix>()
   var imports = List<List<Int>>(), variants = List<List<Int>>()
   top = Reference { name: top_file }
-  folder = project.identity(top)
   found[project.locate(top)] = top
   while matrices.size < found.size {
     invariant not has_met_bad_file()
@@ -88,7 +87,7 @@ fn read_all(project: Project, top_file: Str) -> Files fails Problem {
     matrices.push(parsed.matrix)
   }
 
-  project.refuse_if_replaced(folder, top)
+  project.refuse_if_replaced(top)
   Files { paths: found.keys(), matrices, imports, variants }
 }
 
@@ -143,8 +142,7 @@ pub spec fn are_numbered(files: Files) -> Bool {
 }
 
 spec fn has_met_bad_file() -> Bool {
-  Project.identity failed _
-    or Project.locate failed _
+  Project.locate failed _
     or Project.read failed _
     or fragment.parse failed _
     or Project.refuse_if_replaced failed _

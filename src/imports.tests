@@ -12,8 +12,12 @@ fn write(file: Str, imports: [Text], listed: [Text] = []) {
   Fs.write_file("repo/{file}", "\{{links}, \"include\": [\{\"x\": 1}]}")
 }
 
+fn files_from(top_file: Str) -> Files {
+  load(Project.open("repo", top_file, name => system.any_path(name)), top_file)
+}
+
 fn order_from(top_file: Str) -> List<Text> {
-  layout = variants.lay_out(load(Project.new("/here/repo", "repo"), top_file))
+  layout = variants.lay_out(files_from(top_file))
   layout.shared_files.map(file => layout.matrices[file].includes[0].place.file)
 }
 
@@ -182,7 +186,7 @@ test "any imports and variants give the files of plain walks, or a refusal that'
   (imports, listings) = (mostly_onward(drawn_imports), mostly_onward(drawn_listings))
   write_project(imports, listings)
   has_no_cycle = walked(imports + listings, [], [], 0) is not none
-  files = load(Project.new("/here/repo", "repo"), paths[0]) catch :import_cycle(named) {
+  files = files_from(paths[0]) catch :import_cycle(named) {
     expect not has_no_cycle
     expect_cycle(named, imports + listings)
     return

@@ -1,4 +1,5 @@
-// The project folder. This is the only module that touches files.
+// Holds on to the project folder for one call, and finds and reads the files in it. This is the
+// only module that touches files.
 
 import file_details
 import grants
@@ -10,36 +11,48 @@ import ./problem { Problem, Reference }
 const max_links = 40
 
 // Contents are only read through `files`, which can't reach outside the folder even if a link is
-// swapped in after `locate` has run. `folder` is only for looking up names. `alias` is what the
-// caller named it, and is never followed, since it may lead to another folder by now.
-pub type Project { folder: Path, alias: Text, files: grants.Readable }
-
-// Returns where the folder really is. That has no link in it, so switching one doesn't change it.
-pub fn find_folder(folder: Path, top_file: Str) -> Text fails Problem {
-  io.real_path(folder) catch error { fail not_found(Reference { name: top_file }, error) }
+// swapped in after `locate` has run.
+pub type Project {
+  // Where the folder really is, for looking up names. It has no link in it, so switching one
+  // doesn't change it.
+  folder: Path,
+  // What the caller named it. This is never followed again, since it may lead elsewhere by now.
+  alias: Text,
+  identity: Identity,
+  files: grants.Readable,
 }
 
-// `folder` is what `find_folder` returned for `alias`.
-pub fn Project.new(folder: Path, alias: Str) -> Project {
-  Project { folder, alias, files: grants.readable(folder) }
+// Tells a folder from any other that's moved to its place.
+data Identity { device: Int, inode: Int }
+
+// Finds the folder that the caller named, and holds on to it. A refusal is blamed on `top_file`.
+// `as_path` is passed in, since this module handles names from the files, and so package.stet
+// doesn't let it make a path that could lead anywhere.
+pub fn Project.open(alias: Str, top_file: Str, as_path: pure fn(Str) -> Path) -> Project
+    fails Problem {
+  top = Reference { name: top_file }
+  refuse_if_absolute(top)
+  real_path = io.real_path(as_path(alias)) catch error { fail lookup_problem(top, error) }
+  folder = as_path(real_path)
+  Project { folder, alias, identity: identity_of(folder, top), files: grants.readable(folder) }
 }
 
-// Tells the folder from any other that's moved to its place. A refusal is blamed on `top`.
-pub fn Project.identity(self, top: Reference) -> (Int, Int) fails Problem {
-  found = io.stat(@folder) catch error { fail not_found(top, error) }
+// Refuses if another folder has taken this one's place since `open`, and blames that on `top`.
+pub fn Project.refuse_if_replaced(self, top: Reference) fails Problem {
+  if identity_of(@folder, top) != @identity { fail Problem.unreadable(file: top, reason: :changed) }
+}
+
+fn identity_of(folder: Path, top: Reference) -> Identity fails Problem {
+  found = io.stat(folder) catch error { fail lookup_problem(top, error) }
   stat = found else fail Problem.unreadable(file: top, reason: :missing)
-  (stat.device, stat.inode)
-}
-
-pub fn Project.refuse_if_replaced(self, identity: (Int, Int), top: Reference) fails Problem {
-  if @identity(top) != identity { fail Problem.unreadable(file: top, reason: :changed) }
+  Identity { device: stat.device, inode: stat.inode }
 }
 
 // Returns the file's path from the project folder, with no `.`, `..` or symbolic link in it. So a
 // file has one path however it's spelled, which is how cycles and repeated imports are noticed.
 pub fn Project.locate(self, reference: Reference) -> Text fails Problem {
-  if reference.name.starts_with("/") { fail Problem.out_of_reach(reference) }
-  @resolve(from_top(reference)) catch error { fail not_found(reference, error) }
+  refuse_if_absolute(reference)
+  @resolve(from_top(reference)) catch error { fail lookup_problem(reference, error) }
 }
 
 // Reads the file that `locate` found at `path` for `reference`.
@@ -49,7 +62,7 @@ pub fn Project.read(self, path: Str, reference: Reference) -> List<u8> fails Pro
   }
 }
 
-// A link's absolute target may begin with the alias. That means this folder, but the library
+// A link's absolute target may begin with the alias. That means this folder, but `file_details`
 // doesn't know it, and denies the path. So its links are then replaced here, one at a time.
 fn Project.resolve(self, take path: Text) -> Text fails io.Error {
   for _ in 0..=max_links {
@@ -93,8 +106,13 @@ fn Project.within_folder(self, path: Str) -> Text? fails io.Error {
 
 fn parts_of(path: Str) -> List<Str> { path.split('/').filter(part => part is not "" | ".") }
 
-fn not_found(reference: Reference, error: io.Error) -> Problem {
-  if error.reason is :denied or reference.name.starts_with("/") { return :out_of_reach(reference) }
+fn refuse_if_absolute(reference: Reference) fails Problem {
+  if reference.name.starts_with("/") { fail Problem.out_of_reach(reference) }
+}
+
+// A lookup is denied if it leaves the project folder, or passes a folder that's closed.
+fn lookup_problem(reference: Reference, error: io.Error) -> Problem {
+  if error.reason is :denied { return :out_of_reach(reference) }
   :unreadable(file: reference, reason: error.reason)
 }
 

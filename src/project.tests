@@ -3,9 +3,7 @@ import system { FakeDisk }
 
 with Fs, Disk, FileInfo, FileControl = FakeDisk.new()
 
-fn project_at(name: Str) -> Project {
-  Project.new(system.any_path(find_folder(system.any_path(name), "ci.json")), name)
-}
+fn project_at(name: Str) -> Project { Project.open(name, "ci.json", text => system.any_path(text)) }
 
 // "repo-secrets" starts with the project's name, to catch a check that only compares prefixes.
 fn sample_project() -> Project {
@@ -18,16 +16,17 @@ fn sample_project() -> Project {
 
 fn imported(name: Str) -> Reference { Reference { name, imported_by: "parts/os.json" } }
 
-fn Project.open(self, reference: Reference) -> Text {
+fn Project.contents_of(self, reference: Reference) -> Text {
   @read(@locate(reference), reference).utf8_lossy()
 }
 
 test "the top-level name is relative to the project, and an import to its importer" {
   project = sample_project()
-  expect project.open(Reference { name: "parts/os.json" }) == "systems"
-  expect project.open(Reference { name: "parts/os.json", imported_by: "ci.json" }) == "systems"
-  expect project.open(imported("deep/cc.json")) == "compilers"
-  expect project.open(imported("../ci.json")) == "top"
+  expect project.contents_of(Reference { name: "parts/os.json" }) == "systems"
+  expect project.contents_of(Reference { name: "parts/os.json", imported_by: "ci.json" })
+    == "systems"
+  expect project.contents_of(imported("deep/cc.json")) == "compilers"
+  expect project.contents_of(imported("../ci.json")) == "top"
 }
 
 test "a file has one path, however it's spelled" {
@@ -53,7 +52,7 @@ test "a name that leaves the project is refused, whether or not its file exists"
       "secrets/key.json",
     )
   )
-  expect project.open(reference) fails :out_of_reach(reference)
+  expect project.contents_of(reference) fails :out_of_reach(reference)
 }
 
 test "a link that's swapped in after a file was located isn't followed out of the project" {
@@ -67,9 +66,9 @@ test "a link that's swapped in after a file was located isn't followed out of th
 
 test "what isn't a file is refused with the reason" {
   project = sample_project()
-  expect project.open(imported("nothing.json")) fails :unreadable(_, :missing)
-  expect project.open(imported(each("deep", ".."))) fails :unreadable(_, :is_folder)
-  expect project.open(imported("a\0b")) fails :unreadable(_, :invalid)
+  expect project.contents_of(imported("nothing.json")) fails :unreadable(_, :missing)
+  expect project.contents_of(imported(each("deep", ".."))) fails :unreadable(_, :is_folder)
+  expect project.contents_of(imported("a\0b")) fails :unreadable(_, :invalid)
 }
 
 test "a link with an absolute target is followed if that's inside the project" {
@@ -94,21 +93,21 @@ test "so is one that begins with the caller's name for the project, and only as 
   }
 
   for name in ["up", "alike", "top/../repo/ci.json", "named/../../../repo-secrets/key.json"] {
-    expect project.open(imported(name)) fails :out_of_reach(_)
+    expect project.contents_of(imported(name)) fails :out_of_reach(_)
   }
 
-  expect project.open(imported("named/nothing.json")) fails :unreadable(_, :missing)
-  expect project.open(imported("loop")) fails :unreadable(_, :invalid)
+  expect project.contents_of(imported("named/nothing.json")) fails :unreadable(_, :missing)
+  expect project.contents_of(imported("loop")) fails :unreadable(_, :invalid)
 }
 
 test "a link that leads to itself is refused" {
   project = sample_project()
   file_details.make_symlink("loop", "repo/parts/loop")
-  expect project.open(imported("loop")) fails :unreadable(_, :invalid)
+  expect project.contents_of(imported("loop")) fails :unreadable(_, :invalid)
 }
 
 test "the root of the file system can't be a project folder" {
   _ = sample_project()
   reference = Reference { name: "here/repo/ci.json" }
-  expect project_at(each("/", "/here/..")).open(reference) fails :out_of_reach(reference)
+  expect project_at(each("/", "/here/..")).contents_of(reference) fails :out_of_reach(reference)
 }
