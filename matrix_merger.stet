@@ -1,4 +1,4 @@
-// Expands a job matrix from a file and the fragments that it imports.
+// Expands a job matrix from a file, the fragments that it imports and the variants that it lists.
 
 import file_details
 import grants
@@ -13,9 +13,12 @@ import ./src/project { Project }
 import ./src/rules { are_jobs_of, excludes_unknown_axis, has_each_key_once }
 import ./src/variants { is_layout_of, names_bad_variant }
 
-// Lists the jobs of the matrix in `top_file`, whose name is relative to `project_folder`. No file
-// outside that folder is read. Combinations come first, with the last axis varying fastest, and
-// then the includes that became jobs of their own.
+// Lists the jobs of the matrix in `top_file`, whose name is relative to `project_folder`. It
+// follows the file's imports and variants, and reads no file outside that folder.
+//
+// The combinations that aren't excluded come first, variant by variant, with the last axis varying
+// fastest. Each has the extra keys of the includes that fit it. Then come the includes that became
+// jobs of their own. Every job ends with the defaults that apply to it, for the keys that it lacks.
 export fn expand(project_folder: Str, top_file: Str) waits -> List<Job> fails Problem {
   // Contents come only through the grant. The other functions only look up names.
   claim never uses files except [

@@ -1,7 +1,7 @@
 // Follows the imports and the variants from a top-level file.
 
 import ./fragment
-import ./import_order { are_all_reached, are_in_range, has_cycle, is_cycle }
+import ./file_order { are_all_reached, are_in_range, has_cycle, is_cycle }
 import ./matrix { Matrix }
 import ./problem { Problem, Reference }
 import ./project { Project }
@@ -122,7 +122,7 @@ fn refuse_cycles(files: Files) fails Problem {
   claim if fails Problem(problem) { names_cycle(problem, files) }
 
   links = List.filled_by(files.paths.size, file => files.imports[file] + files.variants[file])
-  _ = import_order.merge_order(links, 0) catch cycle {
+  _ = file_order.merge_order(links, 0) catch cycle {
     fail Problem.import_cycle(cycle.files.map(file => files.paths[file]))
   }
 }

@@ -1,4 +1,4 @@
-// Says why a file is malformed. The JSON library's own words are used wherever they're true and
+// Says why a file is malformed. The JSON parser's own words are used wherever they're true and
 // lead to the mistake.
 
 import json
@@ -21,7 +21,7 @@ pub fn reason_for(error: json.Error, contents: [u8]) -> Text {
 }
 
 fn syntax_reason(said: Str, contents: [u8], at: Size) -> Text {
-  // At any slash, the library says that comments aren't allowed.
+  // At any slash, the JSON parser says that comments aren't allowed.
   if contents.get(at) == '/' {
     place = line_and_column(contents, at)
     if is_open_comment(contents, at) { return "has a comment that isn't closed, at {place}" }

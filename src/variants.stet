@@ -1,6 +1,6 @@
 // Sorts a project's files into the shared ones and each variant's own.
 
-import ./import_order { has_cycle, is_merge_order }
+import ./file_order { has_cycle, is_merge_order }
 import ./imports { Files, are_numbered }
 import ./layout { Layout, Variant }
 import ./problem { Problem }
@@ -103,7 +103,7 @@ fn imported_from(files: Files, start: Int) -> List<Int> {
   proved require 0 <= start < files.paths.size
   claim is_merge_order(result, files.imports, start)
 
-  import_order.merge_order(files.imports, start) catch _ {
+  file_order.merge_order(files.imports, start) catch _ {
     prove false  // So the panic is never reached.
     panic("cycles were refused")
   }
