@@ -17,7 +17,7 @@ pub fn for_variant(layout: Layout, variant: Int) -> List<Setting> {
   merge(layout.files_of(variant).flat_map(file => layout.matrices[file].defaults))
 }
 
-// Returns the defaults for a job of its own, whose include applies to these variants. The job is in
+// Returns the defaults for a standalone job, whose include applies to these variants. The job is in
 // none of them, so it only gets the defaults that they have in common.
 pub fn common_to(layout: Layout, variants: [Int]) -> List<Setting> {
   proved require every variant in variants { 0 <= variant < layout.variants.size }

@@ -12,12 +12,12 @@ import ./rules {
   all_differ, are_extras, are_jobs_of, are_taken, are_variants_with, axes_in, come_by_variant,
   defaults_if_in_all, defaults_in, defaults_in_all, exclusions_in, files_in, files_in_any,
   fits_nothing, fitting, has_each_combination, has_each_key_once, has_each_unfitted_include,
-  has_key, has_no_other_jobs, has_shared_defaults, includes_from, includes_in, is_axis_for,
-  is_axis_in, is_filled_in, is_from_axis, is_from_entry, is_from_last, is_idle, is_in_variant,
-  is_job_in, is_job_of_combination, is_job_of_entry, is_job_of_variant, is_own_job, is_switched_off,
-  is_wanted_in, is_written_in, keeps_variants_apart, lacks_axis, loses_no_include,
-  repeats_no_combination, runs_all_of, unfitted_in, unfitted_of, unfitted_with_file,
-  would_overwrite,
+  has_key, has_no_other_jobs, has_shared_defaults, usable_includes_of_file, usable_includes_in,
+  is_axis_for, is_axis_in, is_filled_in, is_from_axis, is_from_entry, is_from_last, is_idle,
+  is_in_variant, is_job_in, is_job_of_combination, is_job_of_entry, is_job_of_variant,
+  is_standalone_job, is_switched_off, is_wanted_in, is_written_in, keeps_variants_apart, lacks_axis,
+  loses_no_include, repeats_no_combination, runs_all_of, unfitted_in, unfitted_of,
+  unfitted_with_file, would_overwrite,
 }
 
 // Returns a job for each combination, variant by variant, and then one for each include that fits
@@ -29,8 +29,8 @@ pub fn jobs_of(merged: Merged) -> List<Job> {
   remaining = List.filled_by(merged.axes.size, variant => remaining_in(merged, variant))
   axis_keys = List.filled_by(merged.layout.matrices.size, file => axis_keys_of(merged, file))
   var jobs = combination_jobs(merged, remaining, axis_keys)
-  own = own_jobs(merged, remaining, axis_keys)
-  jobs.append(own)
+  standalone = standalone_jobs(merged, remaining, axis_keys)
+  jobs.append(standalone)
   proof no_include_is_lost(merged, jobs)
   proof jobs_are_sound(merged, jobs)
   proof no_shared_default_is_lost(merged, jobs)
@@ -89,7 +89,7 @@ fn combination_jobs(
     // The jobs so far are just those of the earlier variants.
     invariant are_combination_jobs(jobs, merged, variant)
 
-    includes = includes_for(merged, variant, axis_keys)
+    includes = collect_usable_includes(merged, variant, axis_keys)
     file = merged.layout.variants[variant].file
     variant_defaults = defaults.for_variant(merged.layout, variant)
     added = remaining[variant].map(each => combination_job(each, includes, file, variant_defaults))
@@ -115,32 +115,37 @@ fn combination_job(
   claim is_combination_with(result, combination, includes, variant_defaults)
     and result.variant == variant
 
-  defaults.fill_in(extended(combination, includes, variant), variant_defaults)
+  defaults.fill_in(job_of_combination(combination, includes, variant), variant_defaults)
 }
 
 // Returns the includes that can fit the variant's combinations, in merge order.
-fn includes_for(merged: Merged, variant: Int, axis_keys: [Set<Text>]) -> List<Entry> {
+fn collect_usable_includes(merged: Merged, variant: Int, axis_keys: [Set<Text>]) -> List<Entry> {
   proved require 0 <= variant < merged.axes.size and are_all_axis_keys(axis_keys, merged)
-  claim identical(result, includes_in(merged.layout, variant))
+  claim identical(result, usable_includes_in(merged.layout, variant))
 
   files = merged.layout.files_of(variant)
   var includes = List<Entry>()
   for at, file in files {
     invariant identical(
       includes,
-      files[..at].flat_map(each => includes_from(merged.layout, variant, each)),
+      files[..at].flat_map(each => usable_includes_of_file(merged.layout, variant, each)),
     )
 
-    includes.append(includes_of(merged, variant, file, axis_keys[file]))
+    includes.append(keep_usable_includes(merged, variant, file, axis_keys[file]))
   }
 
   includes
 }
 
-fn includes_of(merged: Merged, variant: Int, file: Int, axis_keys: Set<Text>) -> List<Entry> {
+fn keep_usable_includes(
+  merged: Merged,
+  variant: Int,
+  file: Int,
+  axis_keys: Set<Text>,
+) -> List<Entry> {
   proved require 0 <= variant < merged.axes.size
   claim if are_axis_keys(axis_keys, merged, file) and applies_to(merged.layout, file, variant) {
-    identical(result, includes_from(merged.layout, variant, file))
+    identical(result, usable_includes_of_file(merged.layout, variant, file))
   }
 
   merged.layout.matrices[file].includes.filter(
@@ -148,9 +153,13 @@ fn includes_of(merged: Merged, variant: Int, file: Int, axis_keys: Set<Text>) ->
   )
 }
 
-fn own_jobs(merged: Merged, remaining: [List<Combination>], axis_keys: [Set<Text>]) -> List<Job> {
+fn standalone_jobs(
+  merged: Merged,
+  remaining: [List<Combination>],
+  axis_keys: [Set<Text>],
+) -> List<Job> {
   proved require are_all_remaining(remaining, merged) and are_all_axis_keys(axis_keys, merged)
-  claim are_own_jobs(result, merged.layout, unfitted_in(merged))
+  claim are_standalone_jobs(result, merged.layout, unfitted_in(merged))
 
   files = merged.layout.all_files()
   var jobs = List<Job>()
@@ -158,7 +167,7 @@ fn own_jobs(merged: Merged, remaining: [List<Combination>], axis_keys: [Set<Text
   // Many files have the same variants, and merging again for each would take quadratic time.
   var known_defaults = Map<List<Int>, List<Setting>>()
   for at, file in files {
-    invariant are_own_jobs(
+    invariant are_standalone_jobs(
       jobs,
       merged.layout,
       files[..at].flat_map(each => unfitted_with_file(merged, each)),
@@ -173,27 +182,29 @@ fn own_jobs(merged: Merged, remaining: [List<Combination>], axis_keys: [Set<Text
     variants = merged.layout.variants_with(file)
     common =
       known_defaults.get_or_insert_by(variants, () => defaults.common_to(merged.layout, variants))
-    added = unfitted.map(entry => own_job(entry, common))
+    added = unfitted.map(entry => standalone_job(entry, common))
     prove are_variants_with(variants, merged.layout, file)
     prove are_taken(common, [], defaults_in_all(merged.layout, variants))
-    prove every i in 0..added.size { is_own_job(added[i], merged.layout, file, unfitted[i]) } by {
-      makes_own_job(added[i], merged.layout, file, unfitted[i], variants, common)
+    prove every i in 0..added.size {
+      is_standalone_job(added[i], merged.layout, file, unfitted[i])
+    } by {
+      makes_standalone_job(added[i], merged.layout, file, unfitted[i], variants, common)
     }
 
-    prove are_own_jobs(added, merged.layout, unfitted_with_file(merged, file))
+    prove are_standalone_jobs(added, merged.layout, unfitted_with_file(merged, file))
     jobs.append(added)
   }
 
   jobs
 }
 
-fn own_job(entry: Entry, common: [Setting]) -> Job {
+fn standalone_job(entry: Entry, common: [Setting]) -> Job {
   claim is_entry_with(result, entry, common)
 
-  defaults.fill_in(standalone(entry), common)
+  defaults.fill_in(job_of_entry(entry), common)
 }
 
-// Returns the file's includes that become jobs of their own.
+// Returns the file's includes that become standalone jobs.
 fn unfitted_includes(
   merged: Merged,
   remaining: [List<Combination>],
@@ -254,7 +265,7 @@ fn fits(entry: Entry, combination: [Setting]) -> Bool {
   combination.all(setting => (entry.values.get(setting.key) else setting.value) == setting.value)
 }
 
-fn extended(combination: [Setting], includes: [Entry], variant: Text?) -> Job {
+fn job_of_combination(combination: [Setting], includes: [Entry], variant: Text?) -> Job {
   claim is_job_of_combination(result, combination, includes) and result.variant == variant
 
   applied = includes.filter(entry => fits(entry, combination))
@@ -301,7 +312,7 @@ fn add_extras(edit extras: Map<Text, Setting>, entry: Entry, combination: [Setti
   }
 }
 
-fn standalone(entry: Entry) -> Job {
+fn job_of_entry(entry: Entry) -> Job {
   claim is_job_of_entry(result, entry)
 
   settings = entry.values.map((key, value) => Setting { key, value, source: :include(entry.place) })

@@ -47,9 +47,10 @@ spec fn are_combination_jobs(jobs: [Job], merged: Merged, count: Int) -> Bool {
     and come_by_variant(jobs, merged)
 }
 
-spec fn are_own_jobs(jobs: [Job], layout: Layout, unfitted: [(Int, Entry)]) -> Bool {
-  jobs.size == unfitted.size
-    and every i in 0..jobs.size { is_own_job(jobs[i], layout, unfitted[i].0, unfitted[i].1) }
+spec fn are_standalone_jobs(jobs: [Job], layout: Layout, unfitted: [(Int, Entry)]) -> Bool {
+  jobs.size == unfitted.size and every i in 0..jobs.size {
+    is_standalone_job(jobs[i], layout, unfitted[i].0, unfitted[i].1)
+  }
 }
 
 spec fn is_combination_with(
@@ -72,7 +73,12 @@ proof fn makes_job_in(
   variant_defaults: [Setting],
 ) {
   require 0 <= variant < merged.axes.size, job.variant == merged.layout.variants[variant].file
-  require is_combination_with(job, wanted, includes_in(merged.layout, variant), variant_defaults)
+  require is_combination_with(
+    job,
+    wanted,
+    usable_includes_in(merged.layout, variant),
+    variant_defaults,
+  )
   require are_taken(variant_defaults, [], defaults_in(merged.layout, variant))
   claim is_job_in(merged, variant, wanted, job)
 
@@ -91,7 +97,7 @@ spec fn is_entry_with(job: Job, entry: Entry, common: [Setting]) -> Bool {
   }
 }
 
-proof fn makes_own_job(
+proof fn makes_standalone_job(
   job: Job,
   layout: Layout,
   file: Int,
@@ -101,7 +107,7 @@ proof fn makes_own_job(
 ) {
   require are_variants_with(variants, layout, file), is_entry_with(job, entry, common)
   require are_taken(common, [], defaults_in_all(layout, variants))
-  claim is_own_job(job, layout, file, entry)
+  claim is_standalone_job(job, layout, file, entry)
 
   prove every bare: Job {
     if defaults.adds_missing(job, bare, common) {
@@ -186,9 +192,9 @@ proof fn include_is_kept(merged: Merged, jobs: [Job], file: Int, entry: Entry) {
       }
     } by {
       prove files_in(merged.layout, variant).has(file)
-      prove includes_from(merged.layout, variant, file).has(entry)
-      prove includes_in(merged.layout, variant).has(entry)
-      prove fitting(includes_in(merged.layout, variant), wanted).has(entry)
+      prove usable_includes_of_file(merged.layout, variant, file).has(entry)
+      prove usable_includes_in(merged.layout, variant).has(entry)
+      prove fitting(usable_includes_in(merged.layout, variant), wanted).has(entry)
       prove any job in jobs { is_job_in(merged, variant, wanted, job) }
     }
   }
@@ -231,7 +237,7 @@ proof fn job_is_sound(merged: Merged, variant: Int, wanted: [Setting], job: Job)
     prove any axis in axes_in(merged.layout, variant) { is_from_axis(wanted[i], axis) }
   }
 
-  prove every entry in includes_in(merged.layout, variant) {
+  prove every entry in usable_includes_in(merged.layout, variant) {
     any file in files_in(merged.layout, variant) {
       merged.layout.matrices[file].includes.has(entry)
     }
@@ -240,11 +246,11 @@ proof fn job_is_sound(merged: Merged, variant: Int, wanted: [Setting], job: Job)
   prove every setting in job.settings[wanted.size..] {
     is_written_in(merged.layout, variant, setting)
   } by {
-    prove any entry in fitting(includes_in(merged.layout, variant), wanted) {
+    prove any entry in fitting(usable_includes_in(merged.layout, variant), wanted) {
       is_from_entry(setting, entry)
     }
 
-    prove any entry in includes_in(merged.layout, variant) { is_from_entry(setting, entry) }
+    prove any entry in usable_includes_in(merged.layout, variant) { is_from_entry(setting, entry) }
   }
 }
 
@@ -267,15 +273,17 @@ proof fn no_shared_default_is_lost(merged: Merged, jobs: [Job]) {
 
   prove every job in jobs {
     every (file, entry) in unfitted_in(merged) {
-      if is_own_job(job, merged.layout, file, entry) { has_shared_defaults(job, merged.layout) }
+      if is_standalone_job(job, merged.layout, file, entry) {
+        has_shared_defaults(job, merged.layout)
+      }
     }
   } by {
-    own_job_has_shared_defaults(job, merged.layout, file, entry)
+    standalone_job_has_shared_defaults(job, merged.layout, file, entry)
   }
 }
 
-proof fn own_job_has_shared_defaults(job: Job, layout: Layout, file: Int, entry: Entry) {
-  require files_in_any(layout).has(file), is_own_job(job, layout, file, entry)
+proof fn standalone_job_has_shared_defaults(job: Job, layout: Layout, file: Int, entry: Entry) {
+  require files_in_any(layout).has(file), is_standalone_job(job, layout, file, entry)
   claim has_shared_defaults(job, layout)
 
   prove every variants: List<Int> {

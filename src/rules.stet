@@ -18,7 +18,7 @@ pub spec fn are_jobs_of(jobs: [Job], merged: Merged) -> Bool {
   has_each_combination(jobs, merged)
     and has_each_unfitted_include(jobs, merged)
     and has_no_other_jobs(jobs, merged)
-    and ends_with_own_jobs(jobs, merged)
+    and ends_with_standalone_jobs(jobs, merged)
     and loses_no_include(jobs, merged)
     and repeats_no_combination(jobs, merged)
     and come_by_variant(jobs, merged)
@@ -42,7 +42,7 @@ pub spec fn runs_all_of(jobs: [Job], merged: Merged, variant: Int) -> Bool {
 // Each include that fits no combination is a job.
 pub spec fn has_each_unfitted_include(jobs: [Job], merged: Merged) -> Bool {
   every (file, entry) in unfitted_in(merged) {
-    any job in jobs { is_own_job(job, merged.layout, file, entry) }
+    any job in jobs { is_standalone_job(job, merged.layout, file, entry) }
   }
 }
 
@@ -50,19 +50,21 @@ pub spec fn has_each_unfitted_include(jobs: [Job], merged: Merged) -> Bool {
 pub spec fn has_no_other_jobs(jobs: [Job], merged: Merged) -> Bool {
   every job in jobs {
     (any variant in 0..merged.axes.size { is_job_of_variant(merged, variant, job) })
-      or any (file, entry) in unfitted_in(merged) { is_own_job(job, merged.layout, file, entry) }
+      or any (file, entry) in unfitted_in(merged) {
+        is_standalone_job(job, merged.layout, file, entry)
+      }
   }
 }
 
 // The combinations are followed by one job for each include that fits nothing, in their order.
-pub spec fn ends_with_own_jobs(jobs: [Job], merged: Merged) -> Bool {
+pub spec fn ends_with_standalone_jobs(jobs: [Job], merged: Merged) -> Bool {
   unfitted = unfitted_in(merged)
   first = jobs.size - unfitted.size
   first >= 0 and every i in 0..jobs.size {
     if i < first {
       jobs[i].kind is :combination
     } else {
-      is_own_job(jobs[i], merged.layout, unfitted[i - first].0, unfitted[i - first].1)
+      is_standalone_job(jobs[i], merged.layout, unfitted[i - first].0, unfitted[i - first].1)
     }
   }
 }

@@ -3,16 +3,16 @@
 part of rules
 
 // The includes that can fit the variant's combinations, in merge order.
-pub spec fn includes_in(layout: Layout, variant: Int) -> [Entry] {
+pub spec fn usable_includes_in(layout: Layout, variant: Int) -> [Entry] {
   require 0 <= variant < layout.variants.size
   claim every entry in result {
     any file in files_in(layout, variant) { layout.matrices[file].includes.has(entry) }
   }
 
-  files_in(layout, variant).flat_map(file => includes_from(layout, variant, file))
+  files_in(layout, variant).flat_map(file => usable_includes_of_file(layout, variant, file))
 }
 
-pub spec fn includes_from(layout: Layout, variant: Int, file: Int) -> [Entry] {
+pub spec fn usable_includes_of_file(layout: Layout, variant: Int, file: Int) -> [Entry] {
   require 0 <= variant < layout.variants.size
   require 0 <= file < layout.matrices.size
   claim every entry in result { layout.matrices[file].includes.has(entry) }
@@ -50,7 +50,7 @@ pub spec fn is_idle(merged: Merged, file: Int) -> Bool {
   }
 }
 
-// The includes that are jobs of their own, in order, each with its file.
+// The includes that are standalone jobs, in order, each with its file.
 pub spec fn unfitted_in(merged: Merged) -> [(Int, Entry)] {
   claim every (file, entry) in result {
     files_in_any(merged.layout).has(file) and unfitted_of(merged, file).has(entry)

@@ -12,13 +12,13 @@ pub spec fn is_job_of_variant(merged: Merged, variant: Int, job: Job) -> Bool {
 // The job is this combination of the variant, and says so.
 pub spec fn is_job_in(merged: Merged, variant: Int, wanted: [Setting], job: Job) -> Bool {
   job.variant == merged.layout.variants[variant].file and any bare: Job {
-    is_job_of_combination(bare, wanted, includes_in(merged.layout, variant))
+    is_job_of_combination(bare, wanted, usable_includes_in(merged.layout, variant))
       and is_filled_in(job, bare, defaults_in(merged.layout, variant))
   }
 }
 
 // The job is the file's entry, and the defaults that all of the file's variants have.
-pub spec fn is_own_job(job: Job, layout: Layout, file: Int, entry: Entry) -> Bool {
+pub spec fn is_standalone_job(job: Job, layout: Layout, file: Int, entry: Entry) -> Bool {
   any variants: List<Int> {
     are_variants_with(variants, layout, file) and any bare: Job {
       is_job_of_entry(bare, entry) and is_filled_in(job, bare, defaults_in_all(layout, variants))
