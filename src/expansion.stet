@@ -3,7 +3,7 @@
 part expansion_proofs
 
 import ./combinations { Combination }
-import ./defaults
+import ./defaults { Defaults }
 import ./job { Job, Setting }
 import ./layout { Layout, applies_to }
 import ./matrix { Entry }
@@ -28,8 +28,9 @@ pub fn jobs_of(merged: Merged) -> List<Job> {
 
   remaining = List.filled_by(merged.axes.size, variant => remaining_in(merged, variant))
   axis_keys = List.filled_by(merged.layout.matrices.size, file => axis_keys_of(merged, file))
-  var jobs = combination_jobs(merged, remaining, axis_keys)
-  standalone = standalone_jobs(merged, remaining, axis_keys)
+  var project_defaults = Defaults.new(merged.layout)
+  var jobs = combination_jobs(merged, remaining, axis_keys, project_defaults)
+  standalone = standalone_jobs(merged, remaining, axis_keys, edit project_defaults)
   jobs.append(standalone)
   proof no_include_is_lost(merged, jobs)
   proof jobs_are_sound(merged, jobs)
@@ -80,7 +81,9 @@ fn combination_jobs(
   merged: Merged,
   remaining: [List<Combination>],
   axis_keys: [Set<Text>],
+  project_defaults: Defaults,
 ) -> List<Job> {
+  proved require identical(project_defaults.layout, merged.layout)
   proved require are_all_remaining(remaining, merged) and are_all_axis_keys(axis_keys, merged)
   claim are_combination_jobs(result, merged, merged.axes.size)
 
@@ -91,7 +94,7 @@ fn combination_jobs(
 
     includes = collect_usable_includes(merged, variant, axis_keys)
     file = merged.layout.variants[variant].file
-    variant_defaults = defaults.for_variant(merged.layout, variant)
+    variant_defaults = project_defaults.for_variant(variant)
     added = remaining[variant].map(each => combination_job(each, includes, file, variant_defaults))
     prove every i in 0..added.size {
       is_job_in(merged, variant, remaining[variant][i], added[i])
@@ -157,31 +160,26 @@ fn standalone_jobs(
   merged: Merged,
   remaining: [List<Combination>],
   axis_keys: [Set<Text>],
+  edit project_defaults: Defaults,
 ) -> List<Job> {
+  proved require identical(project_defaults.layout, merged.layout)
   proved require are_all_remaining(remaining, merged) and are_all_axis_keys(axis_keys, merged)
   claim are_standalone_jobs(result, merged.layout, unfitted_in(merged))
 
   files = merged.layout.all_files()
   var jobs = List<Job>()
-
-  // Many files have the same variants, and merging again for each would take quadratic time.
-  var known_defaults = Map<List<Int>, List<Setting>>()
   for at, file in files {
     invariant are_standalone_jobs(
       jobs,
       merged.layout,
       files[..at].flat_map(each => unfitted_with_file(merged, each)),
     )
-    invariant every variants, common in known_defaults {
-      (every variant in variants { 0 <= variant < merged.axes.size })
-        and are_taken(common, [], defaults_in_all(merged.layout, variants))
-    }
+    invariant identical(project_defaults.layout, merged.layout)
 
     unfitted = unfitted_includes(merged, remaining, file, axis_keys[file])
     if unfitted.is_empty() { continue }
     variants = merged.layout.variants_with(file)
-    common =
-      known_defaults.get_or_insert_by(variants, () => defaults.common_to(merged.layout, variants))
+    common = project_defaults.common_to(variants)
     added = unfitted.map(entry => standalone_job(entry, common))
     prove are_variants_with(variants, merged.layout, file)
     prove are_taken(common, [], defaults_in_all(merged.layout, variants))

@@ -1,6 +1,5 @@
 // Which of a project's files make up each variant's matrix.
 
-import bitset { BitSet }
 import ./matrix { Matrix }
 import ./rules { are_variants_with }
 
@@ -17,17 +16,11 @@ pub type Layout {
   // The own files of all the variants, each in its first place.
   pub readonly own_files: List<Int>,
   // For each file, the variants that have it as an own file.
-  owners: List<List<Int>>,
-  // The same as bits, for each file with defaults and so many owners that those take no more room.
-  owner_bits: Map<Int, BitSet>,
-  // If this is false, no variant has to go through its files to look for defaults.
-  pub readonly has_defaults: Bool,
+  pub readonly owners: List<List<Int>>,
 }
   claim can_be_laid_out(@matrices.size, @shared_files, @variants)
   claim are_own_files(@own_files, @variants)
   claim are_owners(@owners, @variants) and @owners.size == @matrices.size
-  claim are_owner_bits(@owner_bits, @owners)
-  claim @has_defaults == any matrix in @matrices { matrix.defaults.size > 0 }
 
 pub fn Layout.new(
   take matrices: List<Matrix>,
@@ -47,17 +40,7 @@ pub fn Layout.new(
     add_owner(edit owners, number, variant.own)
   }
 
-  var owner_bits = Map<Int, BitSet>()
-  for file, numbers in owners {
-    invariant are_owner_bits(owner_bits, owners)
-
-    if not matrices[file].defaults.is_empty() and numbers.size > variants.size / 64 {
-      owner_bits[file] = bits_of(numbers)
-    }
-  }
-
-  has_defaults = matrices.any(matrix => not matrix.defaults.is_empty())
-  Layout { matrices, shared_files, variants, own_files, owners, owner_bits, has_defaults }
+  Layout { matrices, shared_files, variants, own_files, owners }
 }
 
 fn add_owner(edit owners: List<List<Int>>, variant: Int, files: [Int]) {
@@ -88,29 +71,6 @@ pub fn Layout.variants_with(self, file: Int) -> List<Int> {
   claim if @shared_files.has(file) or @own_files.has(file) { are_variants_with(result, self, file) }
 
   if @is_own(file) { @owners[file] } else { List.filled_by(@variants.size, variant => variant) }
-}
-
-// In a chain of variants this is asked once for each pair of files, so it compares 64 at a time.
-pub fn Layout.is_in_all(self, file: Int, variants: BitSet) -> Bool {
-  claim if @shared_files.has(file) or @own_files.has(file) {
-    if (every variant: Int {
-      if variants.has(variant) { 0 <= variant < @variants.size }
-    }) {
-      result == every variant: Int {
-        if variants.has(variant) { applies_to(self, file, variant) }
-      }
-    }
-  }
-
-  if not @is_own(file) { return true }
-  if @owner_bits.get(file) is some(owners) { return owners.has_all(variants) }
-  bits_of(@owners[file]).has_all(variants)
-}
-
-pub fn bits_of(variants: [Int]) -> BitSet {
-  claim every variant: Int { result.has(variant) == variants.has(variant) }
-
-  BitSet.of(variants.map(variant => Size(variant)))
 }
 
 // The variant's matrix has the file.
@@ -144,12 +104,5 @@ spec fn are_owners(owners: [List<Int>], variants: [Variant]) -> Bool {
     every number: Int {
       owners[file].has(number) == (0 <= number < variants.size and variants[number].own.has(file))
     }
-  }
-}
-
-spec fn are_owner_bits(owner_bits: Map<Int, BitSet>, owners: [List<Int>]) -> Bool {
-  every file, bits in owner_bits {
-    0 <= file < owners.size
-      and every variant: Int { bits.has(variant) == owners[file].has(variant) }
   }
 }

@@ -21,9 +21,3 @@ test "a file applies to each variant whose matrix has it" {
     == [[0, 1], [0, 1], [1], [0, 1], [0]]
   expect List.filled_by(5, file => sample_layout().is_own(file)) == [false, false, true, true, true]
 }
-
-test "the files that are in all of some variants are the shared ones, and those that each owns" {
-  layout = sample_layout()
-  expect layout.all_files().filter(file => layout.is_in_all(file, bits_of([0, 1]))) == [1, 0, 3]
-  expect layout.all_files().filter(file => layout.is_in_all(file, bits_of([1]))) == [1, 0, 3, 2]
-}
