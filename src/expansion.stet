@@ -8,6 +8,7 @@ import ./job { Job, Setting }
 import ./layout { Layout, applies_to }
 import ./matrix { Entry }
 import ./merging { Merged }
+import ./plan { Plan, are_remaining }
 import ./rules {
   all_differ, are_extras, are_jobs_of, are_taken, are_variants_with, axes_in, come_by_variant,
   defaults_if_in_all, defaults_in, defaults_in_all, exclusions_in, files_in, files_in_any,
@@ -26,11 +27,10 @@ pub fn jobs_of(merged: Merged) -> List<Job> {
   claim are_jobs_of(result, merged)
   claim every job in result { has_each_key_once(job.settings) }
 
-  remaining = List.filled_by(merged.axes.size, variant => remaining_in(merged, variant))
-  axis_keys = List.filled_by(merged.layout.matrices.size, file => axis_keys_of(merged, file))
+  plan = Plan.new(merged)
   var project_defaults = Defaults.new(merged.layout)
-  var jobs = combination_jobs(merged, remaining, axis_keys, project_defaults)
-  standalone = standalone_jobs(merged, remaining, axis_keys, edit project_defaults)
+  var jobs = combination_jobs(plan, project_defaults)
+  standalone = standalone_jobs(plan, edit project_defaults)
   jobs.append(standalone)
   proof no_include_is_lost(merged, jobs)
   proof jobs_are_sound(merged, jobs)
@@ -38,71 +38,26 @@ pub fn jobs_of(merged: Merged) -> List<Job> {
   jobs
 }
 
-fn remaining_in(merged: Merged, variant: Int) -> List<Combination> {
-  claim are_remaining(result, merged, variant)
+fn combination_jobs(plan: Plan, project_defaults: Defaults) -> List<Job> {
+  proved require identical(project_defaults.layout, plan.merged.layout)
+  claim are_combination_jobs(result, plan.merged, plan.merged.axes.size)
 
-  layout = merged.layout
-  exclusions = layout.files_of(variant).flat_map(file => layout.matrices[file].exclusions)
-  combinations.remaining(merged.axes[variant], exclusions)
-}
-
-// Returns the keys that a variant has to have as axes, if the file's includes name them. They're
-// those that are an axis in any variant with the file, but a lone variant can't lack one.
-fn axis_keys_of(merged: Merged, file: Int) -> Set<Text> {
-  claim if files_in_any(merged.layout).has(file) { are_axis_keys(result, merged, file) }
-
-  variants = merged.layout.variants_with(file)
-  if variants.size == 1 { return Set() }
-  var keys = Set.of(merged.layout.matrices[file].includes.flat_map(entry => entry.values.keys()))
-  prove every entry in merged.layout.matrices[file].includes {
-    every key, _ in entry.values { keys.has(key) }
-  }
-
-  keys.retain(key => merged.has_axis_in_any(variants, key))
-  keys
-}
-
-// An include fits nothing in a variant that lacks one of its axes. Otherwise `toolset: v143` would
-// be added as an extra key to the jobs of every system that has no toolsets.
-fn has_axes_for(merged: Merged, variant: Int, entry: Entry, axis_keys: Set<Text>) -> Bool {
-  proved require 0 <= variant < merged.axes.size
-  claim every file in 0..merged.layout.matrices.size {
-    if are_axis_keys(axis_keys, merged, file)
-        and applies_to(merged.layout, file, variant)
-        and merged.layout.matrices[file].includes.has(entry) {
-      result == not lacks_axis(merged.layout, variant, file, entry)
-    }
-  }
-
-  entry.values.all((key, _) => not axis_keys.has(key) or merged.has_axis(variant, key))
-}
-
-fn combination_jobs(
-  merged: Merged,
-  remaining: [List<Combination>],
-  axis_keys: [Set<Text>],
-  project_defaults: Defaults,
-) -> List<Job> {
-  proved require identical(project_defaults.layout, merged.layout)
-  proved require are_all_remaining(remaining, merged) and are_all_axis_keys(axis_keys, merged)
-  claim are_combination_jobs(result, merged, merged.axes.size)
-
+  merged = plan.merged
   var jobs = List<Job>()
   for variant in 0..merged.axes.size {
     // The jobs so far are just those of the earlier variants.
     invariant are_combination_jobs(jobs, merged, variant)
 
-    includes = collect_usable_includes(merged, variant, axis_keys)
+    remaining = plan.remaining[variant]
+    includes = plan.collect_usable_includes(variant)
     file = merged.layout.variants[variant].file
     variant_defaults = project_defaults.for_variant(variant)
-    added = remaining[variant].map(each => combination_job(each, includes, file, variant_defaults))
-    prove every i in 0..added.size {
-      is_job_in(merged, variant, remaining[variant][i], added[i])
-    } by {
-      makes_job_in(added[i], merged, variant, remaining[variant][i], variant_defaults)
+    added = remaining.map(each => combination_job(each, includes, file, variant_defaults))
+    prove every i in 0..added.size { is_job_in(merged, variant, remaining[i], added[i]) } by {
+      makes_job_in(added[i], merged, variant, remaining[i], variant_defaults)
     }
 
-    proof one_more_variant(merged, variant, remaining[variant], jobs, added, jobs + added)
+    proof one_more_variant(merged, variant, remaining, jobs, added, jobs + added)
     jobs.append(added)
   }
 
@@ -121,51 +76,11 @@ fn combination_job(
   defaults.fill_in(job_of_combination(combination, includes, variant), variant_defaults)
 }
 
-// Returns the includes that can fit the variant's combinations, in merge order.
-fn collect_usable_includes(merged: Merged, variant: Int, axis_keys: [Set<Text>]) -> List<Entry> {
-  proved require 0 <= variant < merged.axes.size and are_all_axis_keys(axis_keys, merged)
-  claim identical(result, usable_includes_in(merged.layout, variant))
+fn standalone_jobs(plan: Plan, edit project_defaults: Defaults) -> List<Job> {
+  proved require identical(project_defaults.layout, plan.merged.layout)
+  claim are_standalone_jobs(result, plan.merged.layout, unfitted_in(plan.merged))
 
-  files = merged.layout.files_of(variant)
-  var includes = List<Entry>()
-  for at, file in files {
-    invariant identical(
-      includes,
-      files[..at].flat_map(each => usable_includes_of_file(merged.layout, variant, each)),
-    )
-
-    includes.append(keep_usable_includes(merged, variant, file, axis_keys[file]))
-  }
-
-  includes
-}
-
-fn keep_usable_includes(
-  merged: Merged,
-  variant: Int,
-  file: Int,
-  axis_keys: Set<Text>,
-) -> List<Entry> {
-  proved require 0 <= variant < merged.axes.size
-  claim if are_axis_keys(axis_keys, merged, file) and applies_to(merged.layout, file, variant) {
-    identical(result, usable_includes_of_file(merged.layout, variant, file))
-  }
-
-  merged.layout.matrices[file].includes.filter(
-    entry => has_axes_for(merged, variant, entry, axis_keys)
-  )
-}
-
-fn standalone_jobs(
-  merged: Merged,
-  remaining: [List<Combination>],
-  axis_keys: [Set<Text>],
-  edit project_defaults: Defaults,
-) -> List<Job> {
-  proved require identical(project_defaults.layout, merged.layout)
-  proved require are_all_remaining(remaining, merged) and are_all_axis_keys(axis_keys, merged)
-  claim are_standalone_jobs(result, merged.layout, unfitted_in(merged))
-
+  merged = plan.merged
   files = merged.layout.all_files()
   var jobs = List<Job>()
   for at, file in files {
@@ -176,7 +91,7 @@ fn standalone_jobs(
     )
     invariant identical(project_defaults.layout, merged.layout)
 
-    unfitted = unfitted_includes(merged, remaining, file, axis_keys[file])
+    unfitted = unfitted_includes(plan, file)
     if unfitted.is_empty() { continue }
     variants = merged.layout.variants_with(file)
     common = project_defaults.common_to(variants)
@@ -203,56 +118,32 @@ fn standalone_job(entry: Entry, common: [Setting]) -> Job {
 }
 
 // Returns the file's includes that become standalone jobs.
-fn unfitted_includes(
-  merged: Merged,
-  remaining: [List<Combination>],
-  file: Int,
-  axis_keys: Set<Text>,
-) -> List<Entry> {
-  proved require are_all_remaining(remaining, merged)
-  proved require files_in_any(merged.layout).has(file) and are_axis_keys(axis_keys, merged, file)
-  claim identical(result, unfitted_of(merged, file))
+fn unfitted_includes(plan: Plan, file: Int) -> List<Entry> {
+  proved require files_in_any(plan.merged.layout).has(file)
+  claim identical(result, unfitted_of(plan.merged, file))
 
-  variants = merged.layout.variants_with(file)
+  layout = plan.merged.layout
+  variants = layout.variants_with(file)
 
   // Excluding a whole system would otherwise leave its settings to run as jobs.
-  are_all_off =
-    variants.all(variant => not merged.axes[variant].is_empty() and remaining[variant].is_empty())
-  prove every variant in 0..merged.axes.size {
-    is_switched_off(merged, variant)
-      == (not merged.axes[variant].is_empty() and remaining[variant].is_empty())
-  } by {
-    prove if remaining[variant].size > 0 { is_wanted_in(merged, variant, remaining[variant][0]) }
-  }
+  are_all_off = variants.all(variant => plan.is_switched_off(variant))
+  prove is_idle(plan.merged, file) == (are_all_off and layout.own_files.has(file))
+  if are_all_off and layout.is_own(file) { return [] }
 
-  prove is_idle(merged, file) == (are_all_off and merged.layout.own_files.has(file))
-  if are_all_off and merged.layout.is_own(file) { return [] }
-
-  merged.layout.matrices[file].includes.filter(
-    entry => not fits_any(merged, remaining, variants, entry, axis_keys)
-  )
+  layout.matrices[file].includes.filter(entry => not fits_any(plan, variants, file, entry))
 }
 
-fn fits_any(
-  merged: Merged,
-  remaining: [List<Combination>],
-  variants: [Int],
-  entry: Entry,
-  axis_keys: Set<Text>,
-) -> Bool {
-  proved require are_all_remaining(remaining, merged)
-  proved require every variant in variants { 0 <= variant < merged.axes.size }
-  claim every file in 0..merged.layout.matrices.size {
-    if are_axis_keys(axis_keys, merged, file)
-        and merged.layout.matrices[file].includes.has(entry)
-        and are_variants_with(variants, merged.layout, file) {
-      result == not fits_nothing(merged, file, entry)
-    }
+// Says whether the file's include fits a combination of any of the variants that have that file.
+fn fits_any(plan: Plan, variants: [Int], file: Int, entry: Entry) -> Bool {
+  proved require 0 <= file < plan.merged.layout.matrices.size
+  proved require are_variants_with(variants, plan.merged.layout, file)
+  claim if plan.merged.layout.matrices[file].includes.has(entry) {
+    result == not fits_nothing(plan.merged, file, entry)
   }
 
   variants.any(variant => {
-    has_axes_for(merged, variant, entry, axis_keys)
-      and remaining[variant].any(each => fits(entry, each))
+    plan.has_axes_for(variant, file, entry)
+      and plan.remaining[variant].any(each => fits(entry, each))
   })
 }
 

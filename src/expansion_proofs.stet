@@ -2,41 +2,6 @@
 
 part of expansion
 
-// The combinations are just those that have to run in the variant, each once.
-spec fn are_remaining(remaining: [Combination], merged: Merged, variant: Int) -> Bool {
-  all_differ(remaining)
-    and (every each in remaining { is_wanted_in(merged, variant, each) })
-    and every wanted: Combination {
-      if is_wanted_in(merged, variant, wanted) { remaining.has(wanted) }
-    }
-}
-
-spec fn are_all_remaining(remaining: [List<Combination>], merged: Merged) -> Bool {
-  remaining.size == merged.axes.size
-    and every variant in 0..remaining.size { are_remaining(remaining[variant], merged, variant) }
-}
-
-// Of the keys that the file's includes name, the set has only axes, and each that a variant lacks.
-spec fn are_axis_keys(keys: Set<Text>, merged: Merged, file: Int) -> Bool {
-  every entry in merged.layout.matrices[file].includes {
-    every key, _ in entry.values {
-      if keys.has(key) {
-        is_axis_for(merged.layout, file, key)
-      } else {
-        not is_axis_for(merged.layout, file, key) or every variant in 0..merged.axes.size {
-          if applies_to(merged.layout, file, variant) { is_axis_in(merged.layout, variant, key) }
-        }
-      }
-    }
-  }
-}
-
-spec fn are_all_axis_keys(keys: [Set<Text>], merged: Merged) -> Bool {
-  keys.size == merged.layout.matrices.size and every file in 0..keys.size {
-    if files_in_any(merged.layout).has(file) { are_axis_keys(keys[file], merged, file) }
-  }
-}
-
 // The jobs are the combinations of the first `count` variants.
 spec fn are_combination_jobs(jobs: [Job], merged: Merged, count: Int) -> Bool {
   (every variant in 0..count { runs_all_of(jobs, merged, variant) })
