@@ -12,12 +12,6 @@ spec fn are_combination_jobs(jobs: [Job], merged: Merged, count: Int) -> Bool {
     and come_by_variant(jobs, merged)
 }
 
-spec fn are_standalone_jobs(jobs: [Job], layout: Layout, unfitted: [(Int, Entry)]) -> Bool {
-  jobs.size == unfitted.size and every i in 0..jobs.size {
-    is_standalone_job(jobs[i], layout, unfitted[i].0, unfitted[i].1)
-  }
-}
-
 spec fn is_combination_with(
   job: Job,
   wanted: [Setting],
@@ -53,33 +47,6 @@ proof fn makes_job_in(
     }
   } by {
     defaults.fills_in(job, bare, variant_defaults, defaults_in(merged.layout, variant))
-  }
-}
-
-spec fn is_entry_with(job: Job, entry: Entry, common: [Setting]) -> Bool {
-  any bare: Job {
-    is_job_of_entry(bare, entry) and defaults.adds_missing(job, bare, common)
-  }
-}
-
-proof fn makes_standalone_job(
-  job: Job,
-  layout: Layout,
-  file: Int,
-  entry: Entry,
-  variants: [Int],
-  common: [Setting],
-) {
-  require are_variants_with(variants, layout, file), is_entry_with(job, entry, common)
-  require are_taken(common, [], defaults_in_all(layout, variants))
-  claim is_standalone_job(job, layout, file, entry)
-
-  prove every bare: Job {
-    if defaults.adds_missing(job, bare, common) {
-      is_filled_in(job, bare, defaults_in_all(layout, variants))
-    }
-  } by {
-    defaults.fills_in(job, bare, common, defaults_in_all(layout, variants))
   }
 }
 
