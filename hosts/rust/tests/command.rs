@@ -63,6 +63,17 @@ fn the_second_example_has_a_variant_for_each_system() {
 }
 
 #[test]
+fn the_third_example_gives_every_job_a_timeout() {
+    let output = list_jobs("timeouts", "matrix.json");
+    assert!(output.status.success());
+    let text = String::from_utf8(output.stdout).unwrap();
+    assert_eq!(
+        text.lines().filter(|line| !line.starts_with(' ')).collect::<Vec<_>>(),
+        ["os=linux timeout=30", "os=windows timeout=90", "os=freebsd timeout=30"]
+    );
+}
+
+#[test]
 fn a_refusal_lists_nothing() {
     let output = list_jobs("project", "nothing.json");
     assert_eq!(output.status.code(), Some(1));
