@@ -14,25 +14,28 @@
 11. A refusal never gives a reason that's false.
 
 ## Other rules
+These are the rules that neither SPEC.md nor README.md gives.
+
+### Files
 - A value is a string, a number, `true` or `false`, and is compared and returned as its text. So `13` equals `"13"`, and `3.10` isn't `3.1`.
-- Combinations come first, variant by variant, with the last axis varying fastest. Axes and values are in the order that they first appear in the merged files. Jobs of their own follow, in the order of their includes: the shared files' first, then those of each variant's own files, each file in its first place.
-- A combination's keys are its axes, and then its extra keys in the order that they were first added. A job of its own has its keys in the order that they were written. In both, the keys from defaults follow, in the order that they first appear among the defaults that apply to the job.
-- A value that's listed twice for an axis counts once, and is credited to the first file that lists it.
-- The shared files are the top-level file and all that it leads to by imports. Their lists of variants are joined in merge order, and a file that's listed twice counts once, in its first place.
-- A variant's own files are the listed file and all that it leads to by imports, less the shared files. Its matrix is the shared files and then its own. The shared files alone make combinations only if there are no variants. Equal combinations in two variants are two jobs.
-- An exclusion or include applies to each variant whose matrix has its file, or with no variants, to the one matrix. For that entry, a key is an axis if it's an axis in any of those, even one that's switched off. In a variant that lacks such an axis, the entry removes nothing and fits nothing.
-- A variant is switched off if it has axes, and all of its combinations are excluded.
-- An include is a job of its own only if it fits no remaining combination in any variant that it applies to. So it can bring back a value that was excluded: exclude `os: windows`, and a shared `os: windows, shell: powershell` runs by itself.
-- A job of its own has only its include's keys and its defaults, and no variant. No other include extends it, no exclusion removes it, and two equal includes make two jobs.
-- A job gets each default that applies to it and whose key it lacks, with the value from the last file merged. Defaults are filled in last, so they play no part in excluding or fitting, and they make no key an axis.
-- The defaults that apply to a combination are those of its variant's matrix. For a job of its own, they're those of the files that are in every variant that its include applies to, even one that's switched off. So the shared files always count. The files are merged as in the first of those variants.
 - A part that's `null` counts as left out, and so does an empty list of variants, or `{}` for the defaults. `[]` for the defaults is malformed.
+- These make a file malformed: a part that isn't one of the six, a key that's twice in one object, an axis with no values, an entry with no keys, and an escape for half a surrogate pair.
+- An exclusion of a value that no file lists is allowed, and removes nothing. So is one whose keys are all axes, but never in the same variant.
+
+### Jobs and their order
 - With no axes there are no combinations, so each include is a job. A matrix with no jobs gives an empty list.
-- These are refused: a part that isn't one of the six, a key that's twice in one object, an axis with no values, an entry with no keys, an escape for half a surrogate pair, a variant that's also a shared file, an own file that lists variants, and an exclusion of a key that's an axis in none of its variants. An exclusion of a value that no file lists is allowed, and removes nothing. So is one whose keys are all axes, but never in the same variant.
-- A variant's name is found, confined and refused as an import's is, and in the same words. So a missing variant is "imported by" the file that lists it, and a cycle through variants is a "cycle of imports".
+- Two equal includes that fit nothing make two jobs, and so do equal combinations in two variants. No exclusion removes a job of its own.
+- Variants, axes and an axis's values each count once, in the place where they first appear in the merged files. Among a variant's combinations, the last axis varies fastest.
+- After the shared files' jobs of their own come those of each variant's own files, with each file in its first place.
+- A combination's keys are its axes, and then its extra keys in the order that they were first added. A job of its own has its keys in the order that they were written. In both, the keys from defaults follow, in the order that they first appear among the defaults that apply to the job.
+
+### Names and links
 - The top-level file's name is relative to the project folder. An absolute name is refused, and so is a name that leaves the folder and comes back. The root of the file system can't be a project folder.
 - Symbolic links are followed while they stay in the folder. An absolute target has to begin with the folder's real path, or with the caller's name for it. That name means the folder that the call began in, even once it leads elsewhere. A linked file is named by where it really is, and its imports and variants are relative to that place. Two hard links to one file are two files.
+- A variant's name is found, confined and refused as an import's is, and in the same words. So a missing variant is "imported by" the file that lists it, and a cycle through variants is a "cycle of imports".
+
+### Refusals and explanations
 - Only the first problem is reported. The order is: a file that's missing or malformed, a cycle, a variant that's also shared, an own file that lists variants, and an exclusion. The variants that an own file lists are read too, so they can be missing or close a cycle. Of several cycles, one is named.
+- A repeated key is refused with the key and the way to its object, such as `include[1]`. Of several, an outer one is named first. A comment that isn't closed and a stray `/` are refused with a line and a column, which count characters from 1. So are other syntax errors after the first line. On the first line, those give a byte, counted from 0.
 - `explain` writes a key, a value or a file's name as a JSON string if it's empty, or has a space of any kind, an `=`, a quote or a character that's unsafe to print. Those that are unsafe are escaped, so none can add a line or disturb a terminal.
 - A refusal's text is one line. It quotes names as `explain` does, and escapes what's unsafe in the reason that a file is malformed. A `Problem`'s fields aren't escaped, but for the quoted names in the reason for a repeated key.
-- A repeated key is refused with the key and the way to its object, such as `include[1]`. Of several, an outer one is named first. A comment that isn't closed and a stray `/` are refused with a line and a column, which count characters from 1. So are other syntax errors after the first line. On the first line, those give a byte, counted from 0.
