@@ -36,8 +36,6 @@ pub fn Defaults.new(layout: Layout) -> Defaults {
 
   var owner_bits = Map<Int, BitSet>()
   for file, owners in layout.owners {
-    invariant are_owner_bits(owner_bits, layout.owners)
-
     are_bits_small = owners.size > layout.variants.size / variants_per_word
     if are_bits_small and not layout.matrices[file].defaults.is_empty() {
       owner_bits[file] = bits_of(owners)

@@ -94,7 +94,6 @@ pub fn Plan.collect_usable_includes(self, variant: Int) -> List<Entry> {
 
     written = @merged.layout.matrices[file].includes
     usable = written.filter(entry => @has_axes_for(variant, file, entry))
-    prove applies_to(@merged.layout, file, variant)
     prove identical(usable, usable_includes_of_file(@merged.layout, variant, file))
     includes.append(usable)
   }

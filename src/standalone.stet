@@ -26,15 +26,12 @@ pub fn jobs_of(plan: Plan, edit project_defaults: Defaults) -> List<Job> {
       merged.layout,
       files[..at].flat_map(each => unfitted_with_file(merged, each)),
     )
-    invariant identical(project_defaults.layout, merged.layout)
 
     unfitted = unfitted_includes(plan, file)
     if unfitted.is_empty() { continue }
     variants = merged.layout.variants_with(file)
     common = project_defaults.common_to(variants)
     added = unfitted.map(entry => standalone_job(entry, common))
-    prove are_variants_with(variants, merged.layout, file)
-    prove are_taken(common, [], defaults_in_all(merged.layout, variants))
     prove every i in 0..added.size {
       is_standalone_job(added[i], merged.layout, file, unfitted[i])
     } by {
@@ -119,7 +116,5 @@ proof fn makes_standalone_job(
     if defaults.adds_missing(job, bare, common) {
       is_filled_in(job, bare, defaults_in_all(layout, variants))
     }
-  } by {
-    defaults.fills_in(job, bare, common, defaults_in_all(layout, variants))
   }
 }
