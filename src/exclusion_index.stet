@@ -67,6 +67,9 @@ pub fn ExclusionIndex.new(axes: [Axis], exclusions: [Entry]) -> ExclusionIndex {
     } else {
       group.lone.push(number)
     }
+
+    // Without this step, the invariant takes a long search.
+    prove is_in_group(group, number, exclusion, axes)
   }
 
   var closable = List<Int>()
